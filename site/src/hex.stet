@@ -1,0 +1,34 @@
+// Places on a hexagonal grid, in axial coordinates: q grows to the east, and r to the southeast.
+pub data Hex { q: Int, r: Int }
+
+pub const center = Hex { q: 0, r: 0 }
+
+pub table Direction | code: Str | dq: Int | dr: Int | degrees: Int {
+  east              | "e"       | 1       | 0       | 0
+  southeast         | "se"      | 0       | 1       | 60
+  southwest         | "sw"      | -1      | 1       | 120
+  west              | "w"       | -1      | 0       | 180
+  northwest         | "nw"      | 0       | -1      | 240
+  northeast         | "ne"      | 1       | -1      | 300
+}
+
+pub fn Hex.step(self, direction: Direction) -> Hex {
+  Hex { q: @q + direction.dq, r: @r + direction.dr }
+}
+
+// Returns how many steps this is from the center.
+pub fn Hex.ring(self) -> Int { (@q.abs() + @r.abs() + (@q + @r).abs()) / 2 }
+
+// Returns the places within `radius` steps of the center, in reading order.
+pub fn hexagon(radius: Int) -> List<Hex> {
+  var places = List<Hex>()
+  for r in -radius..=radius {
+    for q in -radius..=radius { places.push(Hex { q, r }) }
+  }
+
+  places.filter(place => place.ring() <= radius)
+}
+
+expect hexagon(0) == [center]
+expect hexagon(3).size == 37
+expect center.step(each(Direction.all)).ring() == 1
