@@ -68,6 +68,15 @@ pub fn DropSet.is_empty(self) -> Bool {
   @bits == 0
 }
 
+// Returns the set's amount if it has exactly one.
+pub fn DropSet.sole(self) -> Drops? {
+  claim if result is some(drops) {
+    every other: Drops { @has(other) == (other == drops) }
+  }
+
+  amounts.first_where(drops => @bits == bit(drops))
+}
+
 // Returns the amounts from smallest to largest.
 pub fn DropSet.list(self) -> List<Drops> { amounts.filter(drops => @has(drops)) }
 

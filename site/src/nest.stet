@@ -9,6 +9,7 @@ pub data Mouth { place: Hex, direction: Direction }
 pub data Clue { mouth: Mouth, total: Int, chambers: List<Size> }
 
 pub type Nest { pub readonly chambers: List<Hex>, pub readonly clues: List<Clue> }
+  claim every clue in @clues { clue.is_within(@chambers.size) }
 
 pub fn Nest.new(chambers: [Hex], totals: [(Mouth, Int)]) -> Nest {
   clues = totals.map(((mouth, total)) => Clue { mouth, total, chambers: mouth.tunnel(chambers) })
@@ -26,8 +27,16 @@ pub fn Mouth.tunnel(self, chambers: [Hex]) -> List<Size> {
   found
 }
 
+pub fn Clue.is_within(self, nest_size: Size) -> Bool {
+  @chambers.all(chamber => chamber < nest_size)
+}
+
 // Given an item for each of the nest's chambers, returns those in this clue's tunnel.
-pub fn Clue.along<T: Copy>(self, items: [T]) -> List<T> { @chambers.map(chamber => items[chamber]) }
+pub fn Clue.along<T: Copy>(self, items: [T]) -> List<T> {
+  require @is_within(items.size)
+
+  @chambers.map(chamber => items[chamber])
+}
 
 pub fn Nest.is_solved_by(self, ants: [Drops]) -> Bool {
   ants.size == @chambers.size and @clues.all(clue => meets(clue.along(ants), clue.total))
