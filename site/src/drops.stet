@@ -62,6 +62,12 @@ pub fn DropSet.minus(self, drops: Drops) -> DropSet {
   DropSet { bits: @bits & ~bit(drops) }
 }
 
+pub fn DropSet.shared_with(self, other: DropSet) -> DropSet {
+  claim every drops: Drops { result.has(drops) == (@has(drops) and other.has(drops)) }
+
+  DropSet { bits: @bits & other.bits }
+}
+
 pub fn DropSet.is_empty(self) -> Bool {
   claim result == every drops: Drops { not @has(drops) }
 
