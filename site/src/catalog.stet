@@ -1,0 +1,43 @@
+// The hundred nests that the page offers. digger/main.stet wrote the files in nests/.
+//
+// Saved games and links refer to a nest by its number, so don't reorder or replace them.
+import ./drops { Drops }
+import ./level { Level }
+import ./nest { Nest }
+import ./notation { read_nest }
+import ./solver { solve }
+
+pub const nest_count = 100
+
+pub type NestNumber = Int where 1 <= it <= nest_count
+
+const nursery: Str = embed "nests/nursery.txt"
+const burrow: Str = embed "nests/burrow.txt"
+const colony: Str = embed "nests/colony.txt"
+const queendom: Str = embed "nests/queendom.txt"
+
+table file_of(level: Level) -> Str {
+  :nursery  => nursery
+  :burrow   => burrow
+  :colony   => colony
+  :queendom => queendom
+}
+
+pub fn numbers_in(level: Level) -> List<NestNumber> {
+  earlier = Level.all[..Int(level)].sum(it => file_of(it).lines().size)
+  List.filled_by(file_of(level).lines().size, i => earlier + i + 1)
+}
+
+pub fn level_of(number: NestNumber) -> Level {
+  Level.all.first_where(level => numbers_in(level).has(number)) else panic("a nest is missing")
+}
+
+pub data Puzzle { nest: Nest, answer: List<Drops> }
+
+pub fn load(number: NestNumber) -> Puzzle {
+  level = level_of(number)
+  line = file_of(level).lines()[number - numbers_in(level)[0]]
+  nest = read_nest(line) else panic("a nest is misspelled")
+  answer = solve(nest) else panic("a nest can't be solved")
+  Puzzle { nest, answer }
+}
