@@ -19,6 +19,21 @@ pub fn combinations(total: Int, options: [DropSet]) -> List<DropSet> {
   every_set().filter(set => set.total() == total and fits(set, options))
 }
 
+pub fn is_possible(total: Int, options: [DropSet]) -> Bool {
+  claim every ants: List<Drops> {
+    if obeys(ants, options) and meets(ants, total) { result }
+  }
+
+  listed = combinations(total, options)
+  prove every ants: List<Drops> {
+    if obeys(ants, options) and meets(ants, total) { not listed.is_empty() }
+  } by {
+    nothing_possible_is_dropped(ants, options, total)
+  }
+
+  not listed.is_empty()
+}
+
 // Whether the amounts can be put in some order that is exactly the tunnel's counted stretch.
 fn fits(set: DropSet, options: [DropSet]) -> Bool {
   if options.is_empty() { return set.is_empty() }

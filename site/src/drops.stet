@@ -12,7 +12,7 @@ type Bits = u8 where it < 64
 
 // A set of amounts serves as a chamber's pencil notes, and as one of a clue's combinations.
 pub type DropSet { bits: Bits }
-DropSet is Json
+pub DropSet is Json
 
 table bit(drops: Drops) -> Bits {
   1    => 1

@@ -1,6 +1,6 @@
 // Solves a nest as a person would: it takes one clue at a time, crosses out what that clue rules
 // out, and never guesses.
-import ./combinations { combinations, nothing_possible_is_dropped, obeys }
+import ./combinations { is_possible, obeys }
 import ./drops { DropSet, Drops, amounts }
 import ./nest { Clue, Nest }
 import ./tunnel { meets }
@@ -33,13 +33,7 @@ fn can_hold(depth: Size, drops: Drops, total: Int, tunnel: [DropSet]) -> Bool {
   if not tunnel[depth].has(drops) { return false }
   var trial: List<DropSet> = copy tunnel
   trial[depth] = DropSet.only(drops)
-  prove every ants: List<Drops> {
-    if obeys(ants, trial) and meets(ants, total) { not combinations(total, trial).is_empty() }
-  } by {
-    nothing_possible_is_dropped(ants, trial, total)
-  }
-
-  not combinations(total, trial).is_empty()
+  is_possible(total, trial)
 }
 
 fn narrow(clue: Clue, edit options: List<DropSet>) {

@@ -1,0 +1,40 @@
+// What the player has written in a nest.
+import json { Json }
+import ./drops { DropSet, Drops }
+
+// A number covers the chamber's notes, and they come back if it's erased.
+pub data Mark { number: Drops? = none, notes: DropSet = DropSet.empty() }
+pub Mark is Json
+
+pub fn Mark.options(self) -> DropSet {
+  claim every drops: Drops {
+    result.has(drops) == match @number {
+      some(number) => drops == number
+      none => @notes.is_empty() or @notes.has(drops)
+    }
+  }
+
+  if @number is some(number) { return DropSet.only(number) }
+  if @notes.is_empty() { DropSet.anything() } else { @notes }
+}
+
+// Noting an amount in a filled chamber takes its number out, so that the note can be seen.
+pub fn Mark.toggle_note(edit self, drops: Drops) {
+  is_showing = @number is none and @notes.has(drops)
+  @notes = if is_showing { @notes.minus(drops) } else { @notes.plus(drops) }
+  @number = none
+}
+
+pub fn Mark.erase(edit self) {
+  if @number is none { @notes = DropSet.empty() }
+  @number = none
+}
+
+pub data Sheet { marks: List<Mark> }
+pub Sheet is Json
+
+pub fn Sheet.blank(size: Size) -> Sheet { Sheet { marks: List.filled(size, Mark {}) } }
+
+pub fn Sheet.numbers(self) -> List<Drops?> { @marks.map(mark => mark.number) }
+
+pub fn Sheet.options(self) -> List<DropSet> { @marks.map(mark => mark.options()) }
