@@ -1,0 +1,74 @@
+.page {
+  --board-height: max(24rem, 100dvh - 10.5rem);
+  min-height: 100dvh;
+  background: url(/soil.svg), linear-gradient(var(--soil) 6rem, var(--deep-soil));
+  color: var(--sand);
+  outline: none;
+}
+
+header {
+  position: relative;
+  isolation: isolate;
+  display: flex;
+  align-items: center;
+  gap: 0.5rem;
+  height: 6rem;
+  padding: 0 max(1.5rem, 50% - 37rem) 1.25rem;
+}
+
+h1 {
+  margin: 0 auto 0 0;
+  color: #fff1d2;
+  font-size: 2rem;
+  line-height: 1;
+}
+
+main {
+  display: grid;
+  grid-template-columns: minmax(0, 1fr) 24rem;
+  align-items: start;
+  gap: 2rem;
+  max-width: 77rem;
+  margin: auto;
+  padding: 0.5rem 1.5rem 1rem;
+}
+
+.nest {
+  position: sticky;
+  top: 0.5rem;
+  display: grid;
+  min-height: calc(var(--board-height) + 2rem);
+  grid-template-rows: 1fr auto;
+}
+
+.rule {
+  margin: 0.5rem 0 0;
+  color: var(--faint);
+  text-align: center;
+}
+
+.rule b {
+  color: var(--honey);
+}
+
+.panel {
+  display: grid;
+  gap: 0.5rem;
+}
+
+@media (max-width: 54rem) {
+  .page { --board-height: max(20rem, 58dvh); }
+  header { height: 4.25rem; padding: 0 0.75rem 0.75rem; gap: 0.25rem; }
+  h1 { font-size: 1.15rem; }
+
+  main {
+    grid-template-columns: minmax(0, 1fr);
+    gap: 0.5rem;
+    max-width: 40rem;
+    padding: 0 0.25rem 1rem;
+  }
+
+  .nest { display: contents; }
+  .panel { padding: 0 0.5rem; }
+  .rule { order: 1; padding: 0 0.5rem; }
+}

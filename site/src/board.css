@@ -1,0 +1,46 @@
+.board {
+  display: block;
+  width: 100%;
+  max-height: var(--board-height);
+  margin: auto;
+  user-select: none;
+  touch-action: manipulation;
+  -webkit-tap-highlight-color: transparent;
+}
+
+.nursery { max-width: 36rem; }
+
+line,
+polygon {
+  stroke-linecap: round;
+  stroke-linejoin: round;
+}
+
+.walls { stroke: var(--wall); }
+.walls line { stroke-width: 24; }
+.walls polygon { stroke-width: 17; }
+
+.hollows { fill: var(--hollow); stroke: var(--hollow); }
+.hollows line { stroke-width: 19; }
+.hollows polygon { stroke-width: 12; }
+
+.chamber {
+  cursor: pointer;
+  outline: none;
+}
+
+.rim { fill: none; stroke-width: 20; }
+.floor { fill: currentColor; stroke: currentColor; stroke-width: 12; color: #20120b; }
+
+@media (hover: hover) {
+  .chamber:hover .floor { color: #311d10; }
+}
+
+.chamber.selected .rim { stroke: var(--honey); }
+.chamber.selected .floor { color: #40250e; }
+
+.note {
+  fill: var(--pencil);
+  font-size: 24px;
+  text-anchor: middle;
+}

@@ -1,0 +1,87 @@
+// The drawing of the nest.
+import ./ant { Ant }
+import ./catalog { level_of }
+import ./drops { DropSet }
+import ./game
+import ./geometry { center_of, corner, tag_center }
+import ./nest { Clue }
+import ./signpost { Signpost }
+import ./verdict { judge }
+import ./wording
+
+const hexagon_points = "0,-40 35,-20 35,20 0,40 -35,20 -35,-20"
+
+pub view Board() {
+  level = level_of(game.number)
+  edge = corner(level.radius)
+
+  <svg
+    class="board {level.name}"
+    viewBox="{-edge.x} {-edge.y} {2.0 * edge.x} {2.0 * edge.y}"
+    role="group"
+    aria-label="The nest"
+  >
+    // The same shapes are drawn twice, a little wider the first time, which outlines them as one.
+    <g class="walls"><Diggings/></g>
+    <g class="hollows"><Diggings/></g>
+    for chamber in 0..game.nest.chambers.size { <Chamber chamber={chamber}/> }
+    for i, clue in game.nest.clues key i { <Tag clue={clue}/> }
+  </svg>
+}
+
+view Diggings() {
+  for i, clue in game.nest.clues key i { <Passage clue={clue} length={clue.chambers.size}/> }
+  for i, place in game.nest.chambers key i {
+    at = center_of(place)
+    <polygon points={hexagon_points} transform="translate({at.x} {at.y})"/>
+  }
+}
+
+// A line from a clue through the first `length` chambers of its tunnel.
+view Passage(clue: Clue, length: Size) {
+  from = tag_center(clue.mouth)
+  to = center_of(game.nest.chambers[clue.chambers[length - 1]])
+
+  <line x1={from.x} y1={from.y} x2={to.x} y2={to.y}/>
+}
+
+view Chamber(chamber: Size) {
+  at = center_of(game.nest.chambers[chamber])
+  mark = game.sheet.marks[chamber]
+  is_selected = game.selected == chamber
+
+  <g
+    id="chamber-{chamber}"
+    class="chamber"
+    class.selected={is_selected}
+    transform="translate({at.x} {at.y})"
+    role="button"
+    tabindex={if is_selected { 0 } else { -1 }}
+    aria-label="{wording.chamber_name(game.nest, chamber)}: {wording.contents(mark)}"
+    on.click={game.select(chamber)}
+  >
+    <polygon class="rim" points={hexagon_points}/>
+    <polygon class="floor" points={hexagon_points}/>
+    if mark.number is some(drops) { <Ant drops={drops}/> } else { <Notes notes={mark.notes}/> }
+  </g>
+}
+
+view Notes(notes: DropSet) {
+  for drops in notes.list() {
+    <text class="note" x={(drops - 1) % 3 * 22 - 22} y={(drops - 1) / 3 * 27 - 5}>"{drops}"</text>
+  }
+}
+
+view Tag(clue: Clue) {
+  at = tag_center(clue.mouth)
+  verdict = judge(clue.total, clue.along(game.sheet.numbers()))
+
+  <g
+    class="clue"
+    transform="translate({at.x} {at.y})"
+    role="img"
+    aria-label="Clue {wording.clue_name(clue)}{wording.verdict_suffix(verdict)}"
+  >
+    <Signpost clue={clue} verdict={verdict}/>
+  </g>
+}

@@ -1,0 +1,41 @@
+import test_tabs { css, open_tab, role }
+import ./helpers { ant_in, enter }
+
+with test_tabs
+
+test "the first nest is drawn empty, with each clue pointing down its tunnel" {
+  tab = open_tab("/")
+  expect tab.count(css(".chamber")) == 7 and tab.count(css(".chamber .ant")) == 0
+  expect tab.texts(css(".clue")) == ["7", "10", "9", "9", "5", "9", "10"]
+  expect tab.attribute("Row 3, chamber 2: empty", "transform") == "translate(50 87)"
+  expect tab.attribute(role(:img, "Clue 5 west"), "transform") == "translate(136 87)"
+  expect tab.attribute(css(`.clue[aria-label="Clue 5 west"] path`), "transform") == "rotate(180)"
+}
+
+test "an ant swells with each larger number, and goes when it's erased" {
+  tab = open_tab("/")
+  var last_scale = 0.0
+  for drops in 1..=6 {
+    enter(tab, 3, drops)
+    expect ant_in(tab, 3) == "{drops}"
+    style = tab.attribute(css("#chamber-3 .belly"), "style") else ""
+    scale = style.cut('(').1?.cut(')').0.to_float() else panic("she should have a size")
+    expect scale > last_scale
+    last_scale = scale
+  }
+
+  tab.click("Erase")
+  expect ant_in(tab, 3) == ""
+}
+
+test "a clue shows whether it's met or broken" {
+  tab = open_tab("/")
+  enter(tab, 1, 4)
+  expect tab.is_visible(role(:img, "Clue 10 southwest"))
+  enter(tab, 3, 6)
+  expect tab.is_visible(role(:img, "Clue 10 southwest, met"))
+  enter(tab, 5, 4)
+  expect tab.is_visible(role(:img, "Clue 10 southwest, met"))
+  enter(tab, 3, 2)
+  expect tab.is_visible(role(:img, "Clue 10 southwest, broken"))
+}

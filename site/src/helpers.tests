@@ -1,0 +1,19 @@
+// Most page tests play the first nest, whose chambers are numbered like this:
+//
+//            7sw  10sw
+//     9e    0    1    9sw
+//         2    3    4
+//           5    6    5w
+//            9ne  10nw
+import test_tabs { BrowserTab, css }
+
+pub fn select(tab: BrowserTab, chamber: Int) { tab.click(css("#chamber-{chamber}")) }
+
+pub fn enter(tab: BrowserTab, chamber: Int, drops: Int) {
+  select(tab, chamber)
+  tab.click("Enter {drops}")
+}
+
+pub fn ant_in(tab: BrowserTab, chamber: Int) -> Text {
+  tab.texts(css("#chamber-{chamber} .ant")).join("")
+}

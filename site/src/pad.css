@@ -1,0 +1,39 @@
+.numbers,
+.actions {
+  display: grid;
+  grid-auto-flow: column;
+  grid-auto-columns: minmax(0, 1fr);
+  gap: 0.375rem;
+}
+
+.numbers button {
+  padding: 0.2rem;
+  border: 1px solid var(--wall);
+  border-radius: var(--radius);
+  background: var(--hollow);
+}
+
+.numbers button:hover {
+  border-color: var(--honey);
+}
+
+.numbers svg {
+  display: block;
+  width: 100%;
+  height: auto;
+  max-height: 4.5rem;
+}
+
+.actions button {
+  flex-direction: column;
+  gap: 0.15rem;
+  height: auto;
+  padding: 0.45rem 0;
+  border: 1px solid var(--wall);
+  background: var(--soil);
+  font-size: 0.8rem;
+}
+
+.actions button:enabled:hover {
+  border-color: var(--honey);
+}

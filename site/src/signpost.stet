@@ -1,0 +1,13 @@
+import ./nest { Clue }
+import ./verdict { Verdict }
+
+// A clue's total, on a drop whose tip points down its tunnel.
+pub view Signpost(clue: Clue, verdict: Verdict) {
+  <g class="signpost" class.met={verdict == :met} class.broken={verdict is :broken(_)}>
+    <path
+      d="M37 0 14.3 18A23 23 0 1 1 14.3-18Z"
+      transform="rotate({clue.mouth.direction.degrees})"
+    />
+    <text dy="0.35em">"{clue.total}"</text>
+  </g>
+}
