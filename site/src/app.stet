@@ -1,11 +1,12 @@
 import ./ant { NectarGradients }
 import ./board { Board }
 import ./game
+import ./keys
 import ./pad { Pad }
 import ./scenery { Scenery }
 
 view Page() {
-  <div class="page dark">
+  <div class="page dark" on.keydown={keys.press(event)}>
     <NectarGradients/>
     <header>
       <Scenery/>

@@ -17,3 +17,16 @@ pub fn enter(tab: BrowserTab, chamber: Int, drops: Int) {
 pub fn ant_in(tab: BrowserTab, chamber: Int) -> Text {
   tab.texts(css("#chamber-{chamber} .ant")).join("")
 }
+
+pub fn note(tab: BrowserTab, chamber: Int, amounts: [Int]) {
+  select(tab, chamber)
+  tab.click("Notes")
+  for drops in amounts { tab.click("Note {drops}") }
+  tab.click("Notes")
+}
+
+pub fn notes_in(tab: BrowserTab, chamber: Int) -> Text {
+  tab.texts(css("#chamber-{chamber} .note")).join("")
+}
+
+pub fn selection(tab: BrowserTab) -> Text? { tab.attribute(css(".chamber.selected"), "id") }

@@ -37,3 +37,14 @@
 .actions button:enabled:hover {
   border-color: var(--honey);
 }
+
+.actions button[aria-pressed="true"] {
+  background: var(--pencil);
+  color: var(--ink);
+}
+
+text {
+  fill: var(--pencil);
+  font-size: 42px;
+  text-anchor: middle;
+}

@@ -1,0 +1,58 @@
+// The keyboard.
+import widgets/shortcuts { Command }
+import ./cursor { Arrow, moved }
+import ./drops { Drops }
+import ./game
+
+pub type Action = move(Arrow) | notes | erase | undo | redo
+
+// These are the ones that the help lists.
+pub const commands: List<Command<Action>> = [
+  Command { id: Action.notes, label: "Switch between numbers and notes", keys: "n" },
+  Command { id: Action.erase, label: "Erase", keys: "backspace" },
+  Command { id: Action.undo, label: "Undo", keys: "mod+z" },
+  Command { id: Action.redo, label: "Redo", keys: "mod+shift+z" },
+]
+
+const unlisted: List<Command<Action>> = [
+  Command { id: Action.move(:left), label: "Left", keys: "left" },
+  Command { id: Action.move(:right), label: "Right", keys: "right" },
+  Command { id: Action.move(:up), label: "Up", keys: "up" },
+  Command { id: Action.move(:down), label: "Down", keys: "down" },
+  Command { id: Action.erase, label: "Erase", keys: "delete" },
+  Command { id: Action.redo, label: "Redo", keys: "mod+y" },
+]
+
+var listener = shortcuts.Listener()
+
+pub fn press(event: KeyEvent) {
+  if @listener.press(event, commands + unlisted) is some(action) {
+    run(action)
+  } else if not (event.ctrl or event.meta or event.alt or event.repeat) {
+    press_digit(event)
+  }
+}
+
+// The character is tried before the key, since some keyboards need Shift to type any digit.
+fn press_digit(event: KeyEvent) {
+  if read_drops(event.key) is some(drops) {
+    game.write(drops)
+  } else if event.shift and read_drops(event.code.replace("Digit", "")) is some(drops) {
+    game.note(drops)
+  }
+}
+
+fn read_drops(text: Str) -> Drops? { Drops.of(try text.to_int()) }
+
+fn run(action: Action) {
+  match action {
+    :move(arrow) => {
+      game.select(moved(game.nest.chambers, game.selected, arrow))
+      Window.focus("chamber-{game.selected}")
+    }
+    :notes => game.toggle_noting()
+    :erase => game.erase()
+    :undo => game.undo()
+    :redo => game.redo()
+  }
+}

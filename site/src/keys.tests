@@ -1,0 +1,37 @@
+import test_tabs { css, open_tab }
+import ./helpers { ant_in, notes_in, selection }
+
+with test_tabs
+
+test "the arrows zigzag down a column, stop at the edge, and take the focus along" {
+  tab = open_tab("/")
+  steps = [("left", 0), ("down", 3), ("down", 5), ("down", 5), ("up", 3), ("right", 4), ("up", 1)]
+  for (key, chamber) in steps {
+    tab.press(key)
+    expect selection(tab) == "chamber-{chamber}" and tab.is_focused(css(".chamber.selected"))
+  }
+}
+
+test "digits write numbers, or notes after N" {
+  tab = open_tab("/")
+  for key in ["4", "7", "0", "ctrl+2"] { tab.press(key) }
+  expect ant_in(tab, 0) == "4"
+  for key in ["backspace", "n", "2", "6"] { tab.press(key) }
+  expect notes_in(tab, 0) == "26"
+  tab.press("ctrl+z")
+  expect notes_in(tab, 0) == "2"
+}
+
+test "Shift with a digit writes a note" {
+  tab = open_tab("/")
+  tab.press("shift+3")
+  expect notes_in(tab, 0) == "3"
+}
+
+test "a held digit doesn't make its note flicker" {
+  tab = open_tab("/")
+  tab.press("n")
+  tab.key_down("3")
+  tab.key_repeat("3")
+  expect notes_in(tab, 0) == "3"
+}
