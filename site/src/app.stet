@@ -1,5 +1,6 @@
 import ./ant { NectarGradients }
 import ./board { Board }
+import ./clue_list { ClueList }
 import ./game
 import ./keys
 import ./pad { Pad }
@@ -22,6 +23,7 @@ view Page() {
       </div>
       <div class="panel">
         <Pad/>
+        <ClueList/>
       </div>
     </main>
   </div>

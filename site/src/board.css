@@ -24,6 +24,12 @@ polygon {
 .hollows line { stroke-width: 19; }
 .hollows polygon { stroke-width: 12; }
 
+.beams { stroke: #b07a24; stroke-width: 7; }
+.beams .traced { stroke: var(--honey); stroke-width: 13; }
+
+.crossing { --signpost-edge: var(--honey); }
+
+.clue,
 .chamber {
   cursor: pointer;
   outline: none;
@@ -38,6 +44,10 @@ polygon {
 
 .chamber.selected .rim { stroke: var(--honey); }
 .chamber.selected .floor { color: #40250e; }
+
+.chamber.in_reach .floor { color: #5f3d10; }
+.chamber.plugged :global(.ant) { opacity: 0.45; }
+.chamber.plugged .floor { color: #0d0705; }
 
 .note {
   fill: var(--pencil);

@@ -6,10 +6,21 @@ import ./game
 import ./geometry { center_of, corner, tag_center }
 import ./nest { Clue }
 import ./signpost { Signpost }
-import ./verdict { judge }
+import ./verdict { furthest_reach, judge }
 import ./wording
 
 const hexagon_points = "0,-40 35,-20 35,20 0,40 -35,20 -35,-20"
+
+fn reach_of(clue: Clue) -> Size { furthest_reach(clue.along(game.sheet.numbers())) }
+
+// How a chamber stands to the clue that's being traced.
+type Lighting = unlit | in_reach | plugged
+
+fn lighting(chamber: Size) -> Lighting {
+  clue = game.nest.clues[game.traced else return :unlit]
+  depth = clue.chambers.find(chamber) else return :unlit
+  if depth < reach_of(clue) { :in_reach } else { :plugged }
+}
 
 pub view Board() {
   level = level_of(game.number)
@@ -24,13 +35,18 @@ pub view Board() {
     // The same shapes are drawn twice, a little wider the first time, which outlines them as one.
     <g class="walls"><Diggings/></g>
     <g class="hollows"><Diggings/></g>
+    <g class="beams">
+      for clue in game.nest.clues_through(game.selected) {
+        <g class.traced={game.traced == clue.id}><Passage clue={clue} length={reach_of(clue)}/></g>
+      }
+    </g>
     for chamber in 0..game.nest.chambers.size { <Chamber chamber={chamber}/> }
-    for i, clue in game.nest.clues key i { <Tag clue={clue}/> }
+    for clue in game.nest.clues { <Tag clue={clue}/> }
   </svg>
 }
 
 view Diggings() {
-  for i, clue in game.nest.clues key i { <Passage clue={clue} length={clue.chambers.size}/> }
+  for clue in game.nest.clues { <Passage clue={clue} length={clue.chambers.size}/> }
   for i, place in game.nest.chambers key i {
     at = center_of(place)
     <polygon points={hexagon_points} transform="translate({at.x} {at.y})"/>
@@ -52,7 +68,7 @@ view Chamber(chamber: Size) {
 
   <g
     id="chamber-{chamber}"
-    class="chamber"
+    class="chamber {lighting(chamber).name}"
     class.selected={is_selected}
     transform="translate({at.x} {at.y})"
     role="button"
@@ -77,10 +93,14 @@ view Tag(clue: Clue) {
   verdict = judge(clue.total, clue.along(game.sheet.numbers()))
 
   <g
+    id="clue-{clue.id}"
     class="clue"
+    class.crossing={clue.chambers.has(game.selected)}
     transform="translate({at.x} {at.y})"
-    role="img"
+    role="button"
+    tabindex="-1"
     aria-label="Clue {wording.clue_name(clue)}{wording.verdict_suffix(verdict)}"
+    on.click={game.open_clue(clue)}
   >
     <Signpost clue={clue} verdict={verdict}/>
   </g>

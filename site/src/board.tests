@@ -1,4 +1,4 @@
-import test_tabs { css, open_tab, role }
+import test_tabs { css, open_tab }
 import ./helpers { ant_in, enter }
 
 with test_tabs
@@ -8,7 +8,7 @@ test "the first nest is drawn empty, with each clue pointing down its tunnel" {
   expect tab.count(css(".chamber")) == 7 and tab.count(css(".chamber .ant")) == 0
   expect tab.texts(css(".clue")) == ["7", "10", "9", "9", "5", "9", "10"]
   expect tab.attribute("Row 3, chamber 2: empty", "transform") == "translate(50 87)"
-  expect tab.attribute(role(:img, "Clue 5 west"), "transform") == "translate(136 87)"
+  expect tab.attribute("Clue 5 west", "transform") == "translate(136 87)"
   expect tab.attribute(css(`.clue[aria-label="Clue 5 west"] path`), "transform") == "rotate(180)"
 }
 
@@ -31,11 +31,11 @@ test "an ant swells with each larger number, and goes when it's erased" {
 test "a clue shows whether it's met or broken" {
   tab = open_tab("/")
   enter(tab, 1, 4)
-  expect tab.is_visible(role(:img, "Clue 10 southwest"))
+  expect tab.is_visible("Clue 10 southwest")
   enter(tab, 3, 6)
-  expect tab.is_visible(role(:img, "Clue 10 southwest, met"))
+  expect tab.is_visible("Clue 10 southwest, met")
   enter(tab, 5, 4)
-  expect tab.is_visible(role(:img, "Clue 10 southwest, met"))
+  expect tab.is_visible("Clue 10 southwest, met")
   enter(tab, 3, 2)
-  expect tab.is_visible(role(:img, "Clue 10 southwest, broken"))
+  expect tab.is_visible("Clue 10 southwest, broken")
 }

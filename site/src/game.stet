@@ -2,7 +2,8 @@
 import extra/undo { History }
 import ./catalog { NestNumber, load }
 import ./drops { Drops }
-import ./sheet { Sheet }
+import ./nest { Clue }
+import ./sheet { Sheet, Strike }
 
 pub var number: NestNumber = 1
 pub live puzzle = load(@number)
@@ -12,8 +13,27 @@ pub var sheet = Sheet.blank(@nest.chambers.size)
 pub var history = History<Sheet>.new()
 pub var selected: Size = 0
 pub var is_noting = false
+pub var is_list_open = true
 
-pub fn select(chamber: Size) { @selected = chamber }
+// The id of the clue whose tunnel is lit. The selected chamber is always in that tunnel.
+pub var traced: Size? = none
+
+pub fn select(chamber: Size) {
+  @selected = chamber
+  if @traced is some(id) and not @nest.clues[id].chambers.has(chamber) { @traced = none }
+}
+
+pub fn open_clue(clue: Clue) {
+  @traced = clue.id
+  @is_list_open = true
+  if not clue.chambers.has(@selected) { @selected = clue.chambers[0] }
+}
+
+pub fn toggle_trace(clue: Clue) {
+  if @traced == clue.id { @traced = none } else { open_clue(clue) }
+}
+
+pub fn toggle_list() { @is_list_open = not @is_list_open }
 
 pub fn toggle_noting() { @is_noting = not @is_noting }
 
@@ -35,6 +55,8 @@ pub fn erase() {
   chamber = @selected
   change(it => it.marks[chamber].erase())
 }
+
+pub fn toggle_strike(strike: Strike) { change(it => it.toggle_strike(strike)) }
 
 pub fn undo() { @history.undo(edit @sheet) }
 

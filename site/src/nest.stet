@@ -6,13 +6,17 @@ import ./tunnel { meets }
 pub data Mouth { place: Hex, direction: Direction }
 
 // `chambers` has the tunnel's positions in the nest's list, from the mouth inward.
-pub data Clue { mouth: Mouth, total: Int, chambers: List<Size> }
+pub data Clue { key id: Size, mouth: Mouth, total: Int, chambers: List<Size> }
 
 pub type Nest { pub readonly chambers: List<Hex>, pub readonly clues: List<Clue> }
   claim every clue in @clues { clue.is_within(@chambers.size) }
 
 pub fn Nest.new(chambers: [Hex], totals: [(Mouth, Int)]) -> Nest {
-  clues = totals.map(((mouth, total)) => Clue { mouth, total, chambers: mouth.tunnel(chambers) })
+  clues = List.filled_by(totals.size, id => {
+    (mouth, total) = totals[id]
+    Clue { id, mouth, total, chambers: mouth.tunnel(chambers) }
+  })
+
   Nest { chambers, clues }
 }
 

@@ -30,7 +30,12 @@ pub fn Mark.erase(edit self) {
   @number = none
 }
 
-pub data Sheet { marks: List<Mark> }
+// A combination that the player has struck out by hand. It stays in the clue's list, with a line
+// through it, so that it can be brought back.
+pub data Strike { clue: Size, set: DropSet }
+pub Strike is Json
+
+pub data Sheet { marks: List<Mark>, strikes: List<Strike> = [] }
 pub Sheet is Json
 
 pub fn Sheet.blank(size: Size) -> Sheet { Sheet { marks: List.filled(size, Mark {}) } }
@@ -38,3 +43,11 @@ pub fn Sheet.blank(size: Size) -> Sheet { Sheet { marks: List.filled(size, Mark 
 pub fn Sheet.numbers(self) -> List<Drops?> { @marks.map(mark => mark.number) }
 
 pub fn Sheet.options(self) -> List<DropSet> { @marks.map(mark => mark.options()) }
+
+pub fn Sheet.toggle_strike(edit self, strike: Strike) {
+  if @strikes.has(strike) {
+    @strikes.retain(other => other != strike)
+  } else {
+    @strikes.push(strike)
+  }
+}

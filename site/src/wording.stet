@@ -1,8 +1,8 @@
 // The phrases that the page builds from a nest and its marks.
-import ./drops { DropSet }
+import ./drops { DropSet, Drops, full }
 import ./nest { Clue, Nest }
 import ./sheet { Mark }
-import ./verdict { Verdict }
+import ./verdict { Verdict, judge, surely_counted }
 
 pub fn chamber_name(nest: Nest, chamber: Size) -> Text {
   r = nest.chambers[chamber].r
@@ -25,4 +25,17 @@ pub table verdict_suffix(verdict: Verdict) -> Str {
   :open      => ""
   :met       => ", met"
   :broken(_) => ", broken"
+}
+
+pub fn progress(total: Int, numbers: [Drops?]) -> Text {
+  stretch = surely_counted(numbers)
+  match judge(total, numbers) {
+    :open if stretch.is_empty() => "{numbers.size} chambers long."
+    :open => "{stretch.sum()} so far, {total - stretch.sum()} to go."
+    :met if stretch.size < numbers.size => "Met. The 6 plugs the rest."
+    :met => "Met."
+    :broken(:repeats(drops)) => "The {drops} is counted twice."
+    :broken(:adds_up_to(sum)) => "The ants add up to {sum}, not {total}."
+    :broken(:out_of_reach) => "No combination fits these ants."
+  }
 }

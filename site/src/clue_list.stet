@@ -1,0 +1,74 @@
+// The clues whose tunnels pass through the selected chamber, each with its combinations.
+import icons { Icon }
+import ./combinations { combinations }
+import ./drops { DropSet, full }
+import ./game
+import ./nest { Clue }
+import ./sheet { Strike }
+import ./signpost { Signpost }
+import ./verdict { judge }
+import ./wording
+
+pub view ClueList() {
+  <section>
+    <h2>
+      <button class="plain" aria-expanded={game.is_list_open} on.click={game.toggle_list()}>
+        "Combinations"
+        <Icon name={if game.is_list_open { icons.chevron_up } else { icons.chevron_down }}/>
+      </button>
+    </h2>
+    if game.is_list_open {
+      <ul>
+        for clue in game.nest.clues_through(game.selected) { <Entry clue={clue}/> }
+      </ul>
+      <p class="tip">
+        "These clues cross the selected chamber. The numbers may come in any order, but a 6 is always last. Press a combination to strike it out."
+      </p>
+    }
+  </section>
+}
+
+view Entry(clue: Clue) {
+  numbers = clue.along(game.sheet.numbers())
+  verdict = judge(clue.total, numbers)
+  possible = combinations(clue.total, clue.along(game.sheet.options()))
+  is_traced = game.traced == clue.id
+
+  <li id="entry-{clue.id}" class="entry" class.traced={is_traced}>
+    <button
+      class="plain trace"
+      aria-label="Trace {wording.clue_name(clue)}"
+      aria-pressed={is_traced}
+      on.click={game.toggle_trace(clue)}
+    >
+      <svg viewBox="-39 -39 78 78" aria-hidden="true">
+        <Signpost clue={clue} verdict={verdict}/>
+      </svg>
+    </button>
+    <div>
+      <div class="combinations">
+        for set in possible.sorted_by(it => it.list()) key wording.joined(set, "") {
+          <Combination strike={Strike { clue: clue.id, set }}/>
+        }
+      </div>
+      <p class="progress" class.trouble={possible.is_empty()}>
+        if verdict == :open and possible.is_empty() {
+          "Your notes leave no combination."
+        } else {
+          {wording.progress(clue.total, numbers)}
+        }
+      </p>
+    </div>
+  </li>
+}
+
+view Combination(strike: Strike) {
+  <button
+    class="plain combination"
+    aria-label="Strike out {wording.joined(strike.set, " + ")}"
+    aria-pressed={game.sheet.strikes.has(strike)}
+    on.click={game.toggle_strike(strike)}
+  >
+    for drops in strike.set.list() { <span class.full={drops == full}>"{drops}"</span> }
+  </button>
+}

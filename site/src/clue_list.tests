@@ -1,0 +1,88 @@
+import test_tabs { BrowserTab, css, open_tab }
+import ./helpers { enter, note, select, selection }
+
+with test_tabs
+
+// Clue 1 is the 10 that points southwest, through chambers 1, 3 and 5.
+fn listed(tab: BrowserTab) -> List<Text> { tab.texts(css("#entry-1 .combination")) }
+
+fn progress(tab: BrowserTab) -> Text { tab.texts(css("#entry-1 .progress")).join("") }
+
+test "the list has the clues that cross the selected chamber" {
+  tab = open_tab("/")
+  expect tab.texts(css(".entry .trace")) == ["7", "9", "10"]
+  expect tab.texts(css("#entry-0 .combination")) == ["1 6", "2 5", "3 4"]
+  select(tab, 5)
+  expect tab.texts(css(".entry .trace")) == ["10", "5"]
+}
+
+test "pressing a clue opens its list, even when the list was shut" {
+  tab = open_tab("/")
+  tab.click("Combinations")
+  expect tab.count(css(".entry")) == 0
+  tab.click("Clue 10 southwest")
+  expect selection(tab) == "chamber-1"
+  expect listed(tab) == ["1 3 6", "1 4 5", "2 3 5", "4 6"]
+  expect progress(tab) == "3 chambers long."
+}
+
+test "a number drops only the combinations that it rules out, and erasing brings them back" {
+  tab = open_tab("/")
+  enter(tab, 5, 2)
+  expect listed(tab) == ["2 3 5", "4 6"]
+  enter(tab, 1, 3)
+  expect listed(tab) == ["2 3 5"] and progress(tab) == "3 so far, 7 to go."
+  tab.click("Erase")
+  expect listed(tab) == ["2 3 5", "4 6"]
+}
+
+test "notes narrow the list too, but never break a clue" {
+  tab = open_tab("/")
+  note(tab, 3, [1, 6])
+  expect listed(tab) == ["1 3 6", "1 4 5", "4 6"]
+  note(tab, 1, [2])
+  expect listed(tab).is_empty() and progress(tab) == "Your notes leave no combination."
+  expect tab.is_visible("Clue 10 southwest")
+}
+
+test "marks in other tunnels drop nothing" {
+  tab = open_tab("/")
+  enter(tab, 0, 5)
+  enter(tab, 6, 4)
+  select(tab, 1)
+  expect listed(tab) == ["1 3 6", "1 4 5", "2 3 5", "4 6"]
+}
+
+test "a clue says how it stands" {
+  (first, second, sentence) = each(
+    (4, 6, "Met. The 6 plugs the rest."),
+    (3, 6, "The ants add up to 9, not 10."),
+    (3, 3, "The 3 is counted twice."),
+    (1, 2, "No combination fits these ants."),
+  )
+  tab = open_tab("/")
+  enter(tab, 1, first)
+  enter(tab, 3, second)
+  expect progress(tab) == sentence
+}
+
+test "a combination is struck out for one clue only, and can be brought back" {
+  tab = open_tab("/")
+  select(tab, 3)
+  struck = css(".combination[aria-pressed=true]")
+  tab.click(css("#entry-1 .combination", text: "1 4 5"))
+  expect tab.texts(struck) == ["1 4 5"] and listed(tab).size == 4
+  tab.click(struck)
+  expect tab.count(struck) == 0
+}
+
+test "a traced tunnel is lit as far as its six, until the selection leaves it" {
+  tab = open_tab("/")
+  tab.click("Clue 10 southwest")
+  expect tab.count(css(".in_reach")) == 3
+  for (chamber, drops) in [(1, 4), (3, 6), (5, 1)] { enter(tab, chamber, drops) }
+  expect tab.texts(css(".in_reach")) == ["4", "6"] and tab.texts(css(".plugged")) == ["1"]
+  expect tab.attribute(css(".beams .traced line"), "y2") == "0"
+  select(tab, 0)
+  expect tab.count(css(".in_reach")) == 0
+}
