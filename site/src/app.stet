@@ -1,10 +1,15 @@
+import site
 import ./ant { NectarGradients }
 import ./board { Board }
+import ./catalog { level_of }
 import ./clue_list { ClueList }
+import ./finish { Finish }
 import ./game
 import ./keys
 import ./pad { Pad }
 import ./scenery { Scenery }
+
+const config = site.Config { base: "./" }
 
 view Page() {
   <div class="page dark" on.keydown={keys.press(event)}>
@@ -12,6 +17,7 @@ view Page() {
     <header>
       <Scenery/>
       <h1>"Honeypot Tunnels"</h1>
+      <p id="nest-name">"{level_of(game.number).title} · {game.number}"</p>
     </header>
     <main>
       <div class="nest">
@@ -23,7 +29,10 @@ view Page() {
       </div>
       <div class="panel">
         <Pad/>
-        <ClueList/>
+        <div role="status">
+          if game.is_solved { <Finish/> }
+        </div>
+        <ClueList key={game.number}/>
       </div>
     </main>
   </div>

@@ -1,14 +1,22 @@
 // The nest that's being played, and the player's marks in it.
+import router
+import storage
 import extra/undo { History }
 import ./catalog { NestNumber, load }
 import ./drops { Drops }
 import ./nest { Clue }
+import ./progress { Progress }
 import ./sheet { Sheet, Strike }
 
-pub var number: NestNumber = 1
+// Undo would erase another tab's work, so the history goes when one saves.
+live saved = storage.slot("honeypot-tunnels", Progress {}, on.outside_change: @history.clear())
+pub live progress = @saved.value
+
+pub var number: NestNumber = linked_number() else @progress.last_played
 pub live puzzle = load(@number)
 pub live nest = @puzzle.nest
-pub var sheet = Sheet.blank(@nest.chambers.size)
+pub live sheet = @progress.sheet(@number, @nest.chambers.size)
+pub live is_solved = @sheet.solves(@nest)
 
 pub var history = History<Sheet>.new()
 pub var selected: Size = 0
@@ -17,6 +25,17 @@ pub var is_list_open = true
 
 // The id of the clue whose tunnel is lit. The selected chamber is always in that tunnel.
 pub var traced: Size? = none
+
+fn linked_number() -> NestNumber? { NestNumber.of(try router.query("nest")?.to_int()) }
+
+pub fn open(chosen: NestNumber) {
+  router.replace("?nest={chosen}")
+  if chosen == @number { return }
+  @number = chosen
+  @selected = 0
+  @traced = none
+  @history.clear()
+}
 
 pub fn select(chamber: Size) {
   @selected = chamber
@@ -38,7 +57,7 @@ pub fn toggle_list() { @is_list_open = not @is_list_open }
 pub fn toggle_noting() { @is_noting = not @is_noting }
 
 pub fn write(drops: Drops) {
-  if @is_noting { note(drops) } else { fill(drops) }
+  if @is_noting { toggle_note(drops) } else { fill(drops) }
 }
 
 fn fill(drops: Drops) {
@@ -46,7 +65,7 @@ fn fill(drops: Drops) {
   change(it => it.marks[chamber].number = drops)
 }
 
-pub fn note(drops: Drops) {
+pub fn toggle_note(drops: Drops) {
   chamber = @selected
   change(it => it.marks[chamber].toggle_note(drops))
 }
@@ -58,8 +77,23 @@ pub fn erase() {
 
 pub fn toggle_strike(strike: Strike) { change(it => it.toggle_strike(strike)) }
 
-pub fn undo() { @history.undo(edit @sheet) }
+pub fn undo() {
+  var changed = copy @sheet
+  if @history.undo(edit changed) { save(changed) }
+}
 
-pub fn redo() { @history.redo(edit @sheet) }
+pub fn redo() {
+  var changed = copy @sheet
+  if @history.redo(edit changed) { save(changed) }
+}
 
-fn change(make_change: fn(edit Sheet)) { @history.change(edit @sheet, make_change) }
+fn change(make_change: fn(edit Sheet)) {
+  var changed = copy @sheet
+  @history.change(edit changed, make_change)
+  if changed != @sheet { save(changed) }
+}
+
+fn save(changed: Sheet) {
+  (played_number, played_nest) = (@number, @nest)
+  @saved.change(it => it.keep(played_number, played_nest, changed))
+}

@@ -30,3 +30,9 @@ pub fn notes_in(tab: BrowserTab, chamber: Int) -> Text {
 }
 
 pub fn selection(tab: BrowserTab) -> Text? { tab.attribute(css(".chamber.selected"), "id") }
+
+pub fn solve_first_nest(tab: BrowserTab) {
+  for chamber, drops in [5, 4, 2, 6, 5, 1, 4] { enter(tab, chamber, drops) }
+}
+
+pub fn nest_name(tab: BrowserTab) -> Text { tab.texts(css("#nest-name")).join("") }

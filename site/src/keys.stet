@@ -38,7 +38,7 @@ fn press_digit(event: KeyEvent) {
   if read_drops(event.key) is some(drops) {
     game.write(drops)
   } else if event.shift and read_drops(event.code.replace("Digit", "")) is some(drops) {
-    game.note(drops)
+    game.toggle_note(drops)
   }
 }
 

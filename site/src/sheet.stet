@@ -1,6 +1,7 @@
 // What the player has written in a nest.
 import json { Json }
 import ./drops { DropSet, Drops }
+import ./nest { Nest }
 
 // A number covers the chamber's notes, and they come back if it's erased.
 pub data Mark { number: Drops? = none, notes: DropSet = DropSet.empty() }
@@ -50,4 +51,9 @@ pub fn Sheet.toggle_strike(edit self, strike: Strike) {
   } else {
     @strikes.push(strike)
   }
+}
+
+// An empty chamber leaves the list of ants too short to be an answer.
+pub fn Sheet.solves(self, nest: Nest) -> Bool {
+  nest.is_solved_by(@marks.filter_map(mark => mark.number))
 }

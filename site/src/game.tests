@@ -1,0 +1,58 @@
+import test_tabs { css, open_tab }
+import ./helpers { ant_in, enter, nest_name, note, notes_in, solve_first_nest }
+
+with test_tabs
+
+test "a solved nest is counted once, and leads to the next" {
+  tab = open_tab("/")
+  solve_first_nest(tab)
+  expect tab.is_visible("The larder is full!")
+  enter(tab, 2, 3)
+  expect not tab.is_visible("The larder is full!")
+  enter(tab, 2, 2)
+  expect tab.texts(css(".finish p"))
+    == ["7 ants hold 27 drops for the dry season. You've solved 1 of 100 nests."]
+  tab.click("Next nest")
+  expect nest_name(tab) == "Nursery · 2" and tab.address() == "/?nest=2"
+  expect tab.count(css(".chamber .ant")) == 0 and tab.is_disabled("Undo")
+}
+
+test "a later visit goes on from the nest that was last played" {
+  tab = open_tab("/?nest=8")
+  enter(tab, 1, 6)
+  note(tab, 2, [1, 4])
+  tab.visit("/")
+  expect nest_name(tab) == "Burrow · 8" and ant_in(tab, 1) == "6" and notes_in(tab, 2) == "14"
+}
+
+test "a link to no nest opens the first" {
+  wanted = each("0", "101", "ant", "")
+  expect nest_name(open_tab("/?nest={wanted}")) == "Nursery · 1"
+}
+
+test "a damaged save gives a blank nest that can be played" {
+  tab = open_tab("/")
+  tab.store(
+    :local,
+    "honeypot-tunnels",
+    each("nonsense", `{"sheets":{"1":{"marks":[{"number":3}]}}}`),
+  )
+  tab.reload()
+  enter(tab, 6, 2)
+  expect tab.texts(css(".chamber .ant")) == ["2"]
+}
+
+test "two tabs share a nest, and neither can undo the other's work" {
+  (first, second) = (open_tab("/"), open_tab("/"))
+  enter(first, 0, 5)
+  enter(second, 1, 4)
+  expect ant_in(first, 1) == "4" and ant_in(second, 0) == "5"
+  expect first.is_disabled("Undo")
+}
+
+test "the game goes on when the browser has no room to save it" {
+  tab = open_tab("/")
+  tab.set_storage_full(true)
+  solve_first_nest(tab)
+  expect tab.is_visible("The larder is full!")
+}

@@ -1,0 +1,53 @@
+// All that's kept in the browser between visits.
+import json { Json }
+import ./catalog { NestNumber, nest_count }
+import ./nest { Nest }
+import ./sheet { Sheet }
+
+pub data Progress {
+  sheets: Map<Int, Sheet> = Map(),
+  solved: Set<Int> = Set(),
+  last_played: NestNumber = 1,
+}
+
+pub Progress is Json
+
+pub fn Progress.sheet(self, number: NestNumber, size: Size) -> Sheet {
+  // Whatever was saved, the page gets a mark for each chamber.
+  claim result.marks.size == size
+
+  if @sheets.get(number) is some(sheet) and sheet.marks.size == size { return sheet }
+  Sheet.blank(size)
+}
+
+// A nest stays solved even if it's cleared to be played again.
+pub fn Progress.keep(edit self, number: NestNumber, nest: Nest, sheet: Sheet) {
+  claim @sheets.get(number) == sheet
+  claim every other: Int {
+    if other != number { @sheets.get(other) == (old @sheets).get(other) }
+  }
+
+  claim every other in old @solved { @solved.has(other) }
+
+  @sheets[number] = sheet
+  @last_played = number
+  if sheet.solves(nest) { _ = @solved.add(number) }
+}
+
+// Looks onward from `number`, and then from the start.
+pub fn Progress.next_unsolved(self, number: NestNumber) -> NestNumber? {
+  for step in 0..nest_count - 1 {
+    next = (number + step) % nest_count + 1
+    if not @solved.has(next) { return next }
+  }
+
+  none
+}
+
+test "the next nest skips the solved ones, and goes round" {
+  var progress = Progress { solved: Set.of([1, 2, 99, 100]) }
+  expect progress.next_unsolved(3) == 4
+  expect progress.next_unsolved(98) == 3
+  for number in 1..=100 { _ = progress.solved.add(number) }
+  expect progress.next_unsolved(50) is none
+}
