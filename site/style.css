@@ -25,3 +25,9 @@ body {
 button {
   touch-action: manipulation;
 }
+
+dialog {
+  border: 1px solid var(--wall);
+  background: var(--deep-soil);
+  color: var(--sand);
+}

@@ -23,6 +23,18 @@ h1 {
   line-height: 1;
 }
 
+header button {
+  border: 1px solid #ffffff38;
+  border-radius: 2rem;
+  background: #1b102699;
+  color: #fff1d2;
+  white-space: nowrap;
+}
+
+header button:hover {
+  border-color: var(--honey);
+}
+
 main {
   display: grid;
   grid-template-columns: minmax(0, 1fr) 24rem;

@@ -1,4 +1,6 @@
+import icons { Icon }
 import site
+import widgets/dialog
 import ./ant { NectarGradients }
 import ./board { Board }
 import ./catalog { level_of }
@@ -7,17 +9,22 @@ import ./finish { Finish }
 import ./game
 import ./keys
 import ./pad { Pad }
+import ./picker { Picker }
 import ./scenery { Scenery }
 
 const config = site.Config { base: "./" }
 
 view Page() {
+  var is_picking = false
+
   <div class="page dark" on.keydown={keys.press(event)}>
     <NectarGradients/>
     <header>
       <Scenery/>
       <h1>"Honeypot Tunnels"</h1>
-      <p id="nest-name">"{level_of(game.number).title} · {game.number}"</p>
+      <button id="nest-name" aria-haspopup="dialog" on.click={@is_picking = true}>
+        "{level_of(game.number).title} · {game.number}" <Icon name={icons.chevron_down}/>
+      </button>
     </header>
     <main>
       <div class="nest">
@@ -35,5 +42,7 @@ view Page() {
         <ClueList key={game.number}/>
       </div>
     </main>
+    if @is_picking { <Picker on.close={@is_picking = false}/> }
+    <dialog.ConfirmDialog/>
   </div>
 }

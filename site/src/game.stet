@@ -77,6 +77,8 @@ pub fn erase() {
 
 pub fn toggle_strike(strike: Strike) { change(it => it.toggle_strike(strike)) }
 
+pub fn clear() { change(it => it = Sheet.blank(it.marks.size)) }
+
 pub fn undo() {
   var changed = copy @sheet
   if @history.undo(edit changed) { save(changed) }

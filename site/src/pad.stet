@@ -1,8 +1,18 @@
 // The buttons that write in the selected chamber.
 import icons { Icon }
+import widgets/dialog
 import ./ant { Ant }
 import ./drops { amounts }
 import ./game
+
+action restart() {
+  skip if running
+
+  detail = "This takes out all of its ants and notes."
+  if await dialog.confirm("Start this nest again?", detail: detail, accept: "Clear the nest") {
+    game.clear()
+  }
+}
 
 pub view Pad() {
   <div class="numbers" role="group" aria-label="Drops of nectar">
@@ -25,6 +35,9 @@ pub view Pad() {
     </button>
     <button disabled={not game.history.can_redo()} on.click={game.redo()}>
       <Icon name={icons.redo_2}/>"Redo"
+    </button>
+    <button disabled={game.sheet.is_blank()} on.click={restart()}>
+      <Icon name={icons.rotate_ccw}/>"Restart"
     </button>
   </div>
 }

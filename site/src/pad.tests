@@ -25,3 +25,17 @@ test "undo and redo skip presses that changed nothing" {
   tab.click("Redo")
   expect ant_in(tab, 0) == "4" and tab.is_disabled("Redo")
 }
+
+test "restarting asks first, and can be undone" {
+  tab = open_tab("/")
+  enter(tab, 0, 5)
+  tab.click("Restart")
+  tab.press("3")
+  tab.press("escape")
+  expect ant_in(tab, 0) == "5"
+  tab.click("Restart")
+  tab.click("Clear the nest")
+  expect ant_in(tab, 0) == ""
+  tab.click("Undo")
+  expect ant_in(tab, 0) == "5"
+}

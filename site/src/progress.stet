@@ -34,6 +34,14 @@ pub fn Progress.keep(edit self, number: NestNumber, nest: Nest, sheet: Sheet) {
   if sheet.solves(nest) { _ = @solved.add(number) }
 }
 
+pub type Standing = untouched | started | solved
+
+pub fn Progress.standing(self, number: NestNumber) -> Standing {
+  if @solved.has(number) { return :solved }
+  sheet = @sheets.get(number) else return :untouched
+  if sheet.is_blank() { :untouched } else { :started }
+}
+
 // Looks onward from `number`, and then from the start.
 pub fn Progress.next_unsolved(self, number: NestNumber) -> NestNumber? {
   for step in 0..nest_count - 1 {

@@ -53,6 +53,8 @@ pub fn Sheet.toggle_strike(edit self, strike: Strike) {
   }
 }
 
+pub fn Sheet.is_blank(self) -> Bool { self == Sheet.blank(@marks.size) }
+
 // An empty chamber leaves the list of ants too short to be an answer.
 pub fn Sheet.solves(self, nest: Nest) -> Bool {
   nest.is_solved_by(@marks.filter_map(mark => mark.number))

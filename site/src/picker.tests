@@ -1,0 +1,31 @@
+import test_tabs { BrowserTab, css, open_tab }
+import ./helpers { ant_in, enter, nest_name, selection, solve_first_nest }
+
+with test_tabs
+
+fn choose(tab: BrowserTab, cell: Str) {
+  tab.click(css("#nest-name"))
+  tab.click(cell)
+}
+
+test "each nest keeps its own marks, and the picker shows how far each has got" {
+  tab = open_tab("/")
+  solve_first_nest(tab)
+  choose(tab, "Nest 100, untouched")
+  expect nest_name(tab) == "Queendom · 100"
+  enter(tab, 40, 3)
+  tab.click(css("#clue-20"))
+  choose(tab, "Nest 1, solved")
+  expect selection(tab) == "chamber-0" and ant_in(tab, 0) == "5"
+  choose(tab, "Nest 100, started")
+  expect tab.texts(css(".chamber .ant")) == ["3"]
+  tab.click(css("#nest-name"))
+  expect tab.is_visible("1 of 100 solved") and tab.count(css(".comb button")) == 100
+}
+
+test "choosing the nest that's open keeps its history" {
+  tab = open_tab("/")
+  enter(tab, 0, 5)
+  choose(tab, "Nest 1, started")
+  expect tab.is_enabled("Undo")
+}

@@ -1,0 +1,14 @@
+.titled {
+  width: min(44rem, 100vw);
+  max-width: none;
+}
+
+header {
+  display: flex;
+  align-items: start;
+  justify-content: space-between;
+}
+
+h2 {
+  font-size: 1.6rem;
+}
