@@ -7,6 +7,7 @@ import ./catalog { level_of }
 import ./clue_list { ClueList }
 import ./finish { Finish }
 import ./game
+import ./hint_card { HintCard }
 import ./keys
 import ./pad { Pad }
 import ./picker { Picker }
@@ -38,6 +39,7 @@ view Page() {
         <Pad/>
         <div role="status">
           if game.is_solved { <Finish/> }
+          if game.hint is some(hint) { <HintCard advice={hint.advice}/> }
         </div>
         <ClueList key={game.number}/>
       </div>

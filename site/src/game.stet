@@ -4,12 +4,15 @@ import storage
 import extra/undo { History }
 import ./catalog { NestNumber, load }
 import ./drops { Drops }
+import ./hints { Hint, find_hint }
 import ./nest { Clue }
 import ./progress { Progress }
 import ./sheet { Sheet, Strike }
 
 // Undo would erase another tab's work, so the history goes when one saves.
-live saved = storage.slot("honeypot-tunnels", Progress {}, on.outside_change: @history.clear())
+live saved =
+  storage.slot("honeypot-tunnels", Progress {}, on.outside_change: drop_history_and_hint())
+
 pub live progress = @saved.value
 
 pub var number: NestNumber = linked_number() else @progress.last_played
@@ -26,6 +29,9 @@ pub var is_list_open = true
 // The id of the clue whose tunnel is lit. The selected chamber is always in that tunnel.
 pub var traced: Size? = none
 
+// A hint is about the selected chamber and the present marks, so it goes when either changes.
+pub var hint: Hint? = none
+
 fn linked_number() -> NestNumber? { NestNumber.of(try router.query("nest")?.to_int()) }
 
 pub fn open(chosen: NestNumber) {
@@ -34,10 +40,16 @@ pub fn open(chosen: NestNumber) {
   @number = chosen
   @selected = 0
   @traced = none
+  drop_history_and_hint()
+}
+
+fn drop_history_and_hint() {
   @history.clear()
+  @hint = none
 }
 
 pub fn select(chamber: Size) {
+  if chamber != @selected { @hint = none }
   @selected = chamber
   if @traced is some(id) and not @nest.clues[id].chambers.has(chamber) { @traced = none }
 }
@@ -45,7 +57,7 @@ pub fn select(chamber: Size) {
 pub fn open_clue(clue: Clue) {
   @traced = clue.id
   @is_list_open = true
-  if not clue.chambers.has(@selected) { @selected = clue.chambers[0] }
+  if not clue.chambers.has(@selected) { select(clue.chambers[0]) }
 }
 
 pub fn toggle_trace(clue: Clue) {
@@ -79,6 +91,18 @@ pub fn toggle_strike(strike: Strike) { change(it => it.toggle_strike(strike)) }
 
 pub fn clear() { change(it => it = Sheet.blank(it.marks.size)) }
 
+pub fn ask_for_hint() {
+  found = find_hint(@puzzle, @sheet) else return
+  select(found.chamber)
+  @traced = if found.advice is :deduce(step) { step.reasons.first()?.id } else { none }
+  @hint = found
+}
+
+pub fn follow_hint() {
+  taken = @hint else return
+  change(it => taken.follow(edit it))
+}
+
 pub fn undo() {
   var changed = copy @sheet
   if @history.undo(edit changed) { save(changed) }
@@ -96,6 +120,7 @@ fn change(make_change: fn(edit Sheet)) {
 }
 
 fn save(changed: Sheet) {
+  @hint = none
   (played_number, played_nest) = (@number, @nest)
   @saved.change(it => it.keep(played_number, played_nest, changed))
 }

@@ -4,12 +4,13 @@ import ./cursor { Arrow, moved }
 import ./drops { Drops }
 import ./game
 
-pub type Action = move(Arrow) | notes | erase | undo | redo
+pub type Action = move(Arrow) | notes | erase | undo | redo | hint
 
 // These are the ones that the help lists.
 pub const commands: List<Command<Action>> = [
   Command { id: Action.notes, label: "Switch between numbers and notes", keys: "n" },
   Command { id: Action.erase, label: "Erase", keys: "backspace" },
+  Command { id: Action.hint, label: "Ask for a hint", keys: "h" },
   Command { id: Action.undo, label: "Undo", keys: "mod+z" },
   Command { id: Action.redo, label: "Redo", keys: "mod+shift+z" },
 ]
@@ -54,5 +55,6 @@ fn run(action: Action) {
     :erase => game.erase()
     :undo => game.undo()
     :redo => game.redo()
+    :hint => game.ask_for_hint()
   }
 }

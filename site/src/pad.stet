@@ -36,6 +36,9 @@ pub view Pad() {
     <button disabled={not game.history.can_redo()} on.click={game.redo()}>
       <Icon name={icons.redo_2}/>"Redo"
     </button>
+    <button disabled={game.is_solved} on.click={game.ask_for_hint()}>
+      <Icon name={icons.lightbulb}/>"Hint"
+    </button>
     <button disabled={game.sheet.is_blank()} on.click={restart()}>
       <Icon name={icons.rotate_ccw}/>"Restart"
     </button>

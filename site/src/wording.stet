@@ -19,6 +19,14 @@ pub fn joined(set: DropSet, separator: Str) -> Text {
   set.list().map(drops => "{drops}").join(separator)
 }
 
+// Gives "1, 2 or 4", for example.
+pub fn series(words: [Text], conjunction: Str) -> Text {
+  if words.size < 2 { return words.join("") }
+  "{words[..words.size - 1].join(", ")} {conjunction} {words[words.size - 1]}"
+}
+
+expect series(["1", "2", "4"], "or") == "1, 2 or 4"
+
 pub fn clue_name(clue: Clue) -> Text { "{clue.total} {clue.mouth.direction.name}" }
 
 pub table verdict_suffix(verdict: Verdict) -> Str {

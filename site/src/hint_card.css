@@ -1,0 +1,14 @@
+.hint {
+  display: flex;
+  align-items: center;
+  gap: 0.75rem;
+  padding: 0.7rem 0.9rem;
+  border: 1px solid var(--honey);
+  border-radius: var(--radius);
+  background: #42290f;
+}
+
+p {
+  flex: 1;
+  margin: 0;
+}

@@ -1,0 +1,56 @@
+import test_tabs { BrowserTab, css, open_tab }
+import ./helpers { ant_in, enter, note, select, selection, solve_first_nest }
+
+with test_tabs
+
+fn hint_text(tab: BrowserTab) -> Text { tab.texts(css(".hint p")).join("") }
+
+test "a hint names its clue, and writes nothing until it's taken" {
+  tab = open_tab("/")
+  enter(tab, 0, 5)
+  tab.click("Hint")
+  expect hint_text(tab) == "The clue 9 east leaves only 4 for this chamber."
+  expect selection(tab) == "chamber-1" and ant_in(tab, 1) == ""
+  tab.click("Fill it in")
+  expect ant_in(tab, 1) == "4" and hint_text(tab) == ""
+}
+
+test "a hint names each clue that it needs" {
+  // The 9 southwest ends in 4, 5 or 6, and the 5 west starts with 1, 2, 3 or 4.
+  tab = open_tab("/")
+  tab.press("h")
+  expect selection(tab) == "chamber-6"
+  expect hint_text(tab)
+    == "Together, the clues 9 southwest and 5 west leave only 4 for this chamber."
+}
+
+test "a hint points out a wrong number or wrong notes first" {
+  tab = open_tab("/")
+  enter(tab, 2, 3)
+  note(tab, 4, [3, 4])
+  tab.click("Hint")
+  expect selection(tab) == "chamber-2" and hint_text(tab) == "The 3 in this chamber isn't right."
+  tab.click("Take it out")
+  tab.click("Hint")
+  expect selection(tab) == "chamber-4" and tab.is_visible("Erase them")
+}
+
+test "a hint goes once its words could mean another chamber" {
+  tab = open_tab("/")
+  tab.click("Hint")
+  match each(0..4) {
+    0 => select(tab, 0)
+    1 => tab.click("Clue 9 east")
+    2 => tab.click("Enter 4")
+    else => enter(open_tab("/"), 0, 5)
+  }
+
+  expect hint_text(tab) == ""
+}
+
+test "a solved nest has no hint" {
+  tab = open_tab("/")
+  solve_first_nest(tab)
+  tab.press("h")
+  expect tab.is_disabled("Hint") and hint_text(tab) == ""
+}
