@@ -53,13 +53,13 @@ main {
   grid-template-rows: 1fr auto;
 }
 
-.rule {
+.reminder p {
   margin: 0.5rem 0 0;
   color: var(--faint);
   text-align: center;
 }
 
-.rule b {
+.reminder b {
   color: var(--honey);
 }
 
@@ -82,5 +82,5 @@ main {
 
   .nest { display: contents; }
   .panel { padding: 0 0.5rem; }
-  .rule { order: 1; padding: 0 0.5rem; }
+  .reminder { order: 1; padding: 0 0.5rem; }
 }

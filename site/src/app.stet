@@ -5,8 +5,10 @@ import ./ant { NectarGradients }
 import ./board { Board }
 import ./catalog { level_of }
 import ./clue_list { ClueList }
+import ./example { Example }
 import ./finish { Finish }
 import ./game
+import ./help { Help }
 import ./hint_card { HintCard }
 import ./keys
 import ./pad { Pad }
@@ -17,6 +19,7 @@ const config = site.Config { base: "./" }
 
 view Page() {
   var is_picking = false
+  var is_reading_help = false
 
   <div class="page dark" on.keydown={keys.press(event)}>
     <NectarGradients/>
@@ -26,14 +29,12 @@ view Page() {
       <button id="nest-name" aria-haspopup="dialog" on.click={@is_picking = true}>
         "{level_of(game.number).title} · {game.number}" <Icon name={icons.chevron_down}/>
       </button>
+      <button class="icon" aria-label="How to play" on.click={@is_reading_help = true}>"?"</button>
     </header>
     <main>
       <div class="nest">
         <Board key={game.number}/>
-        <p class="rule">
-          "Each clue adds the ants it points at, " <b>"up to and including the first 6"</b>
-          ". No number repeats in that stretch."
-        </p>
+        <Reminder/>
       </div>
       <div class="panel">
         <Pad/>
@@ -45,6 +46,17 @@ view Page() {
       </div>
     </main>
     if @is_picking { <Picker on.close={@is_picking = false}/> }
+    if @is_reading_help { <Help on.close={@is_reading_help = false}/> }
     <dialog.ConfirmDialog/>
+  </div>
+}
+
+view Reminder() {
+  <div class="reminder">
+    if level_of(game.number) == :nursery { <Example ants={[2, 3, 6, 2, 5]}/> }
+    <p>
+      "Each clue adds the ants it points at, " <b>"up to and including the first 6"</b>
+      ". No number repeats in that stretch."
+    </p>
   </div>
 }

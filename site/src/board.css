@@ -8,7 +8,8 @@
   -webkit-tap-highlight-color: transparent;
 }
 
-.nursery { max-width: 36rem; }
+/* The smallest nests leave room for the example below them. */
+.nursery { max-height: min(32rem, var(--board-height) - 6rem); }
 
 line,
 polygon {

@@ -102,6 +102,6 @@ view Tag(clue: Clue) {
     aria-label="Clue {wording.clue_name(clue)}{wording.verdict_suffix(verdict)}"
     on.click={game.open_clue(clue)}
   >
-    <Signpost clue={clue} verdict={verdict}/>
+    <Signpost total={clue.total} direction={clue.mouth.direction} verdict={verdict}/>
   </g>
 }

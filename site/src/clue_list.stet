@@ -42,7 +42,7 @@ view Entry(clue: Clue) {
       on.click={game.toggle_trace(clue)}
     >
       <svg viewBox="-39 -39 78 78" aria-hidden="true">
-        <Signpost clue={clue} verdict={verdict}/>
+        <Signpost total={clue.total} direction={clue.mouth.direction} verdict={verdict}/>
       </svg>
     </button>
     <div>

@@ -1,0 +1,43 @@
+// The rules and the controls.
+import widgets/shortcuts
+import ./example { Example }
+import ./keys
+import ./titled_dialog { TitledDialog }
+
+pub view Help(on.close) {
+  <TitledDialog
+    title="How to play"
+    subtitle="Honeypot ants store nectar in their own bodies. Give each chamber an ant with 1 to 6 drops."
+    on.close={on.close()}
+  >
+    <div class="topics">
+      <section>
+        <Example ants={[4, 1, 5, 3, 2]}/>
+        <h3>"A clue adds up its tunnel"</h3>
+        <p>
+          "It counts in a straight line, the way it points. No number repeats among the ants that it counts."
+        </p>
+      </section>
+      <section>
+        <Example ants={[2, 3, 6, 2, 5]}/>
+        <h3>"A six plugs the way"</h3>
+        <p>
+          "The clue counts her and stops. Ants behind her may hold anything, unless another clue counts them."
+        </p>
+      </section>
+      <section>
+        <h3>"Working it out"</h3>
+        <p>
+          "Press a clue or a chamber to see the combinations that your numbers and notes still allow."
+        </p>
+        <p>"A clue turns green when it's met, and red when your numbers make it impossible."</p>
+        <p>"Every nest has one answer, and none needs a guess."</p>
+      </section>
+      <section>
+        <h3>"Keys"</h3>
+        <p>"The arrows move, and 1 to 6 write. Hold Shift for a note."</p>
+        <shortcuts.Sheet commands={keys.commands}/>
+      </section>
+    </div>
+  </TitledDialog>
+}

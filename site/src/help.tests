@@ -1,0 +1,16 @@
+import test_tabs { css, open_tab }
+import ./helpers { ant_in }
+
+with test_tabs
+
+test "the help's examples follow the rule, and keys don't reach the nest behind it" {
+  tab = open_tab("/")
+  tab.click("How to play")
+  expect tab.texts(css("dialog .addition")) == ["4 + 1 + 5 + 3 + 2 = 15", "2 + 3 + 6 = 11"]
+  expect tab.texts(css("dialog .behind")) == ["2", "5"]
+  tab.press("3")
+  tab.click("Close")
+  expect ant_in(tab, 0) == ""
+  tab.press("3")
+  expect ant_in(tab, 0) == "3"
+}
