@@ -1,5 +1,5 @@
 .page {
-  --board-height: max(24rem, 100dvh - 10.5rem);
+  --board-height: max(24rem, 100dvh - 11rem);
   min-height: 100dvh;
   background: url(/soil.svg), linear-gradient(var(--soil) 6rem, var(--deep-soil));
   color: var(--sand);
@@ -14,6 +14,7 @@ header {
   gap: 0.5rem;
   height: 6rem;
   padding: 0 max(1.5rem, 50% - 37rem) 1.25rem;
+  background: linear-gradient(#2c1d47, #6b2f55 45%, #d8693f 88%);
 }
 
 h1 {
@@ -57,6 +58,7 @@ main {
   margin: 0.5rem 0 0;
   color: var(--faint);
   text-align: center;
+  text-wrap: balance;
 }
 
 .reminder b {
@@ -70,7 +72,7 @@ main {
 
 @media (max-width: 54rem) {
   .page { --board-height: max(20rem, 58dvh); }
-  header { height: 4.25rem; padding: 0 0.75rem 0.75rem; gap: 0.25rem; }
+  header { height: 4.75rem; padding: 0 0.75rem 1.6rem; gap: 0.25rem; }
   h1 { font-size: 1.15rem; }
 
   main {
@@ -82,5 +84,7 @@ main {
 
   .nest { display: contents; }
   .panel { padding: 0 0.5rem; }
-  .reminder { order: 1; padding: 0 0.5rem; }
+  .reminder { order: 1; padding: 0 0.5rem; font-size: 0.85rem; }
+  .reminder.lesson { order: -1; --example-width: 17rem; }
+  .reminder p { margin: 0; }
 }

@@ -52,10 +52,13 @@ view Page() {
 }
 
 view Reminder() {
-  <div class="reminder">
-    if level_of(game.number) == :nursery { <Example ants={[2, 3, 6, 2, 5]}/> }
+  is_lesson = level_of(game.number) == :nursery
+
+  <div class="reminder" class.lesson={is_lesson}>
+    if is_lesson { <Example ants={[2, 3, 6, 2, 5]}/> }
     <p>
-      "Each clue adds the ants it points at, " <b>"up to and including the first 6"</b>
+      "Give each chamber an ant from 1 to 6. A clue adds the ants it points at, "
+      <b>"up to and including the first 6"</b>
       ". No number repeats in that stretch."
     </p>
   </div>

@@ -11,13 +11,17 @@
 /* The smallest nests leave room for the example below them. */
 .nursery { max-height: min(32rem, var(--board-height) - 6rem); }
 
+@media (max-width: 54rem) {
+  .nursery { max-height: max(15rem, 36dvh); }
+}
+
 line,
 polygon {
   stroke-linecap: round;
   stroke-linejoin: round;
 }
 
-.walls { stroke: var(--wall); }
+.walls { stroke: #85573a; }
 .walls line { stroke-width: 24; }
 .walls polygon { stroke-width: 17; }
 
@@ -37,13 +41,14 @@ polygon {
 }
 
 .rim { fill: none; stroke-width: 20; }
-.floor { fill: currentColor; stroke: currentColor; stroke-width: 12; color: #20120b; }
+.floor { fill: currentColor; stroke: currentColor; stroke-width: 12; color: #1b0f09; }
 
 @media (hover: hover) {
   .chamber:hover .floor { color: #311d10; }
 }
 
 .chamber.selected .rim { stroke: var(--honey); }
+.chamber.selected:focus-visible .rim { stroke: #fff1d2; }
 .chamber.selected .floor { color: #40250e; }
 
 .chamber.in_reach .floor { color: #5f3d10; }
@@ -52,6 +57,22 @@ polygon {
 
 .note {
   fill: var(--pencil);
-  font-size: 24px;
+  font-size: 25px;
+  font-weight: 600;
   text-anchor: middle;
+}
+
+.solved .walls { stroke: var(--honey); }
+.solved .beams { display: none; }
+.solved .crossing { --signpost-edge: var(--hollow); }
+.solved .chamber .floor { color: #4d300d; }
+
+/* A ripple runs out from the middle of a solved nest. */
+@media (prefers-reduced-motion: no-preference) {
+  .solved :global(.ant) { animation: cheer 0.9s calc(var(--ring) * 0.14s) 2; }
+}
+
+@keyframes cheer {
+  30% { scale: 1.2; rotate: -9deg; }
+  60% { scale: 1; rotate: 6deg; }
 }

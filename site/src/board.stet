@@ -17,6 +17,7 @@ fn reach_of(clue: Clue) -> Size { furthest_reach(clue.along(game.sheet.numbers()
 type Lighting = unlit | in_reach | plugged
 
 fn lighting(chamber: Size) -> Lighting {
+  if game.is_solved { return :unlit }
   clue = game.nest.clues[game.traced else return :unlit]
   depth = clue.chambers.find(chamber) else return :unlit
   if depth < reach_of(clue) { :in_reach } else { :plugged }
@@ -28,6 +29,7 @@ pub view Board() {
 
   <svg
     class="board {level.name}"
+    class.solved={game.is_solved}
     viewBox="{-edge.x} {-edge.y} {2.0 * edge.x} {2.0 * edge.y}"
     role="group"
     aria-label="The nest"
@@ -69,6 +71,7 @@ view Chamber(chamber: Size) {
   <g
     id="chamber-{chamber}"
     class="chamber {lighting(chamber).name}"
+    style.--ring={game.nest.chambers[chamber].ring()}
     class.selected={is_selected}
     transform="translate({at.x} {at.y})"
     role="button"

@@ -1,6 +1,6 @@
 .example {
   display: block;
-  width: min(100%, 22rem);
+  width: min(100%, var(--example-width, 22rem));
   margin: 0 auto;
 }
 

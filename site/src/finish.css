@@ -9,7 +9,7 @@
 h2 {
   margin: 0;
   color: var(--honey);
-  font-size: 1.7rem;
+  font: 700 1.7rem var(--font-heading);
 }
 
 p {

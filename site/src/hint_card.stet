@@ -34,6 +34,6 @@ fn offer(advice: Advice) -> Str {
   match advice {
     :wrong_number(_) => "Take it out"
     :wrong_notes => "Erase them"
-    :deduce(step) => if step.left.count() == 1 { "Fill it in" } else { "Note them" }
+    :deduce(step) => if step.left.count() == 1 { "Fill it in" } else { "Pencil them in" }
   }
 }

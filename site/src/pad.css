@@ -31,7 +31,7 @@
   padding: 0.45rem 0;
   border: 1px solid var(--wall);
   background: var(--soil);
-  font-size: 0.8rem;
+  font-size: min(0.78rem, 3.1vw);
 }
 
 .actions button:enabled:hover {

@@ -8,7 +8,7 @@
 h3 {
   margin: 0;
   color: var(--honey);
-  font-size: 1.15rem;
+  font: 700 1.15rem var(--font-heading);
 }
 
 p {
@@ -41,7 +41,7 @@ p {
   font-weight: 700;
 }
 
-.comb button.started { background: linear-gradient(#472b1c 68%, var(--honey) 68%); }
+.comb button.started { background: linear-gradient(#472b1c 76%, var(--honey) 76%); }
 .comb button.solved { background: var(--honey); color: var(--ink); }
 .comb [aria-current] span { text-decoration: underline 2px; }
 

@@ -1,8 +1,12 @@
 svg {
   position: absolute;
-  inset: 0;
+  inset: auto 0 0;
   z-index: -1;
   width: 100%;
   height: 100%;
-  background: linear-gradient(#2c1d47, #6b2f55 45%, #d8693f 88%);
+}
+
+/* On a phone the desert is further off, which keeps it clear of the title and the buttons. */
+@media (max-width: 54rem) {
+  svg { height: 2.25rem; }
 }

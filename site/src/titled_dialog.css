@@ -10,5 +10,5 @@ header {
 }
 
 h2 {
-  font-size: 1.6rem;
+  font: 700 1.6rem var(--font-heading);
 }
