@@ -4,6 +4,7 @@ import ./catalog { level_of }
 import ./drops { DropSet }
 import ./game
 import ./geometry { center_of, corner, tag_center }
+import ./keys
 import ./nest { Clue }
 import ./signpost { Signpost }
 import ./verdict { furthest_reach, judge }
@@ -78,6 +79,7 @@ view Chamber(chamber: Size) {
     tabindex={if is_selected { 0 } else { -1 }}
     aria-label="{wording.chamber_name(game.nest, chamber)}: {wording.contents(mark)}"
     on.click={game.select(chamber)}
+    on.keydown={if keys.takes_as_press(event) { game.trace_next() }}
   >
     <polygon class="rim" points={hexagon_points}/>
     <polygon class="floor" points={hexagon_points}/>
@@ -104,6 +106,7 @@ view Tag(clue: Clue) {
     tabindex="-1"
     aria-label="Clue {wording.clue_name(clue)}{wording.verdict_suffix(verdict)}"
     on.click={game.open_clue(clue)}
+    on.keydown={if keys.takes_as_press(event) { game.open_clue(clue) }}
   >
     <Signpost total={clue.total} direction={clue.mouth.direction} verdict={verdict}/>
   </g>

@@ -64,6 +64,12 @@ pub fn toggle_trace(clue: Clue) {
   if @traced == clue.id { @traced = none } else { open_clue(clue) }
 }
 
+// Steps through the clues that cross the selected chamber, and then lights none.
+pub fn trace_next() {
+  current = @traced else -1
+  @traced = @nest.clues_through(@selected).first_where(clue => clue.id > current)?.id
+}
+
 pub fn toggle_list() { @is_list_open = not @is_list_open }
 
 pub fn toggle_noting() { @is_noting = not @is_noting }

@@ -35,7 +35,9 @@ pub view Help(on.close) {
       </section>
       <section>
         <h3>"Keys"</h3>
-        <p>"The arrows move, and 1 to 6 write. Hold Shift for a note."</p>
+        <p>
+          "The arrows move, and 1 to 6 write. Hold Shift for a note. Enter lights each of a chamber's tunnels in turn."
+        </p>
         <shortcuts.Sheet commands={keys.commands}/>
       </section>
     </div>

@@ -34,6 +34,13 @@ pub fn press(event: KeyEvent) {
   }
 }
 
+// Enter and Space press a part of the drawing as they would a button, and don't scroll the page.
+pub fn takes_as_press(event: KeyEvent) -> Bool {
+  is_press = event.key == "Enter" or event.key == " "
+  if is_press { event.prevent_default() }
+  is_press
+}
+
 // The character is tried before the key, since some keyboards need Shift to type any digit.
 fn press_digit(event: KeyEvent) {
   if read_drops(event.key) is some(drops) {

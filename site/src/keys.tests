@@ -35,3 +35,12 @@ test "a held digit doesn't make its note flicker" {
   tab.key_repeat("3")
   expect notes_in(tab, 0) == "3"
 }
+
+test "Enter lights each of a chamber's tunnels in turn" {
+  tab = open_tab("/")
+  tab.press("right")
+  for total in ["10", "9", "", "10"] {
+    tab.press("enter")
+    expect tab.texts(css(".traced .trace")).join("") == total
+  }
+}
