@@ -1,6 +1,5 @@
 // The clues whose tunnels pass through the selected chamber, each with its combinations.
 import icons { Icon }
-import ./combinations { combinations }
 import ./drops { DropSet, full }
 import ./game
 import ./nest { Clue }
@@ -31,7 +30,7 @@ pub view ClueList() {
 view Entry(clue: Clue) {
   numbers = clue.along(game.sheet.numbers())
   verdict = judge(clue.total, numbers)
-  possible = combinations(clue.total, clue.along(game.sheet.options()))
+  possible = game.sheet.combinations_for(clue)
   is_traced = game.traced == clue.id
 
   <li id="entry-{clue.id}" class="entry" class.traced={is_traced}>

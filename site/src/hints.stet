@@ -1,5 +1,6 @@
 // Finds the next thing that a player could work out from their own marks.
 import ./catalog { Puzzle }
+import ./combinations { obeys }
 import ./drops { DropSet, Drops }
 import ./nest { Clue, Nest }
 import ./sheet { Sheet }
@@ -44,6 +45,10 @@ fn easiest_step(nest: Nest, sheet: Sheet) -> Hint? {
 }
 
 fn deduce_at(nest: Nest, chamber: Size, options: [DropSet]) -> Deduction {
+  claim every ants: List<Drops> {
+    if nest.is_solved_by(ants) and obeys(ants, options) { result.left.has(ants[chamber]) }
+  }
+
   crossing = nest.clues_through(chamber)
   left = left_by(crossing, chamber, options)
 

@@ -1,7 +1,9 @@
 // What the player has written in a nest.
 import json { Json }
+import ./combinations { combinations, nothing_possible_is_dropped }
 import ./drops { DropSet, Drops }
-import ./nest { Nest }
+import ./nest { Clue, Nest }
+import ./tunnel { counted, meets }
 
 // A number covers the chamber's notes, and they come back if it's erased.
 pub data Mark { number: Drops? = none, notes: DropSet = DropSet.empty() }
@@ -45,6 +47,22 @@ pub fn Sheet.numbers(self) -> List<Drops?> { @marks.map(mark => mark.number) }
 
 pub fn Sheet.options(self) -> List<DropSet> { @marks.map(mark => mark.options()) }
 
+pub fn Sheet.combinations_for(self, clue: Clue) -> List<DropSet> {
+  require clue.is_within(@marks.size)
+
+  combinations(clue.total, clue.along(@options()))
+}
+
+// A player whose marks are right so far always finds the true combination in the list.
+pub proof fn right_marks_keep_the_answer_listed(sheet: Sheet, clue: Clue, answer: [Drops]) {
+  require clue.is_within(answer.size) and meets(clue.along(answer), clue.total)
+  require sheet.marks.size == answer.size
+  require every i, mark in sheet.marks { mark.options().has(answer[i]) }
+  claim sheet.combinations_for(clue).has(DropSet.of(counted(clue.along(answer))))
+
+  nothing_possible_is_dropped(clue.along(answer), clue.along(sheet.options()), clue.total)
+}
+
 pub fn Sheet.toggle_strike(edit self, strike: Strike) {
   if @strikes.has(strike) {
     @strikes.retain(other => other != strike)
@@ -57,5 +75,10 @@ pub fn Sheet.is_blank(self) -> Bool { self == Sheet.blank(@marks.size) }
 
 // An empty chamber leaves the list of ants too short to be an answer.
 pub fn Sheet.solves(self, nest: Nest) -> Bool {
+  require @marks.size == nest.chambers.size
+  claim if result {
+    every mark in @marks { mark.number is not none }
+  }
+
   nest.is_solved_by(@marks.filter_map(mark => mark.number))
 }
