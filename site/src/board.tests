@@ -1,5 +1,5 @@
 import test_tabs { css, open_tab }
-import ./helpers { ant_in, enter }
+import ./helpers { ant_in, enter, note }
 
 with test_tabs
 
@@ -34,8 +34,28 @@ test "a clue shows whether it's met or broken" {
   expect tab.is_visible("Clue 10 southwest")
   enter(tab, 3, 6)
   expect tab.is_visible("Clue 10 southwest, met")
+  expect tab.texts(css(".clue .met")) == ["10"]
   enter(tab, 5, 4)
   expect tab.is_visible("Clue 10 southwest, met")
   enter(tab, 3, 2)
   expect tab.is_visible("Clue 10 southwest, broken")
+  expect tab.texts(css(".clue .broken")) == ["10"] and tab.count(css(".clue .met")) == 0
+}
+
+test "a passage is dug from each clue to the end of its tunnel" {
+  tab = open_tab("/")
+  expect tab.count(css(".hollows line")) == 7
+  passage = css(".hollows line:nth-child(2)")
+  ends = ["x1", "y1", "x2", "y2"].map(name => tab.attribute(passage, name) else "")
+  expect ends == ["93", "-161", "-50", "87"]
+}
+
+test "each note has its own place, in two rows of three" {
+  tab = open_tab("/")
+  note(tab, 0, [1, 3, 5])
+  places = ["1", "3", "5"].map(digit => {
+    ["x", "y"].map(name => tab.attribute(css(".note", text: digit), name) else "").join(" ")
+  })
+
+  expect places == ["-22 -5", "22 -5", "0 22"]
 }

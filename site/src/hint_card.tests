@@ -1,5 +1,5 @@
 import test_tabs { BrowserTab, css, open_tab }
-import ./helpers { ant_in, enter, note, select, selection, solve_first_nest }
+import ./helpers { ant_in, enter, note, notes_in, select, selection, solve_first_nest }
 
 with test_tabs
 
@@ -22,6 +22,15 @@ test "a hint names each clue that it needs" {
   expect selection(tab) == "chamber-6"
   expect hint_text(tab)
     == "Together, the clues 9 southwest and 5 west leave only 4 for this chamber."
+}
+
+test "when no chamber is certain yet, a hint offers notes" {
+  // A 7 in three chambers is 1 then 6, or else 1, 2 and 4 in any order.
+  tab = open_tab("/?nest=7")
+  tab.click("Hint")
+  expect hint_text(tab) == "The clue 7 northeast leaves only 1, 2 or 4 for this chamber."
+  tab.click("Pencil them in")
+  expect notes_in(tab, 5) == "124"
 }
 
 test "a hint points out a wrong number or wrong notes first" {

@@ -19,6 +19,7 @@ test "each nest keeps its own marks, and the picker shows how far each has got" 
   expect selection(tab) == "chamber-0" and ant_in(tab, 0) == "5"
   choose(tab, "Nest 100, started")
   expect tab.texts(css(".chamber .ant")) == ["3"]
+  expect tab.count(css(".in_reach")) == 0
   tab.click(css("#nest-name"))
   expect tab.is_visible("1 of 100 solved") and tab.count(css(".comb button")) == 100
 }
