@@ -1,7 +1,7 @@
 .page {
   --board-height: max(24rem, 100dvh - 11rem);
   min-height: 100dvh;
-  background: url(/soil.svg), linear-gradient(var(--soil) 6rem, var(--deep-soil));
+  background: url(./soil.svg), linear-gradient(var(--soil) 6rem, var(--deep-soil));
   color: var(--sand);
   outline: none;
 }
