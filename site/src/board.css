@@ -26,7 +26,7 @@ polygon {
 .walls polygon { stroke-width: 17; }
 
 .hollows { fill: var(--hollow); stroke: var(--hollow); }
-.hollows line { stroke-width: 19; }
+.hollows line { stroke: #4a2d1a; stroke-width: 19; }
 .hollows polygon { stroke-width: 12; }
 
 .beams { stroke: #b07a24; stroke-width: 7; }
