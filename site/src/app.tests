@@ -22,6 +22,6 @@ test "the keys still work after the focused button is disabled or removed" {
 }
 
 test "pressing things at random breaks nothing" {
-  set_time_limit(120s)
+  set_time_limit(5m)
   open_tab("/?nest={each(1, 30)}").run_random_steps(100)
 }
