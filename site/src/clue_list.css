@@ -93,6 +93,10 @@ p {
   color: var(--alarm);
 }
 
+.uncounted {
+  color: var(--honey);
+}
+
 .tip {
   margin: 0;
   padding: 0.6rem 0.9rem;

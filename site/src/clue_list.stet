@@ -5,7 +5,7 @@ import ./game
 import ./nest { Clue }
 import ./sheet { Strike }
 import ./signpost { Signpost }
-import ./verdict { judge }
+import ./verdict { furthest_reach, judge }
 import ./wording
 
 pub view ClueList() {
@@ -31,6 +31,7 @@ view Entry(clue: Clue) {
   numbers = clue.along(game.sheet.numbers())
   verdict = judge(clue.total, numbers)
   possible = game.sheet.combinations_for(clue)
+  is_plugged = clue.chambers[furthest_reach(numbers)..].has(game.selected)
   is_traced = game.traced == clue.id
 
   <li id="entry-{clue.id}" class="entry" class.traced={is_traced}>
@@ -57,6 +58,9 @@ view Entry(clue: Clue) {
           {wording.progress(clue.total, numbers)}
         }
       </p>
+      if is_plugged {
+        <p class="uncounted">"This chamber is behind a 6, so it isn't counted."</p>
+      }
     </div>
   </li>
 }

@@ -86,3 +86,11 @@ test "a traced tunnel is lit as far as its six, until the selection leaves it" {
   select(tab, 0)
   expect tab.count(css(".in_reach")) == 0
 }
+
+test "a clue says so when the selected chamber is behind its six" {
+  tab = open_tab("/")
+  enter(tab, 3, 6)
+  expect tab.count(css(".uncounted")) == 0
+  select(tab, 5)
+  expect tab.count(css(".uncounted")) == 1 and tab.is_visible(css("#entry-1 .uncounted"))
+}
