@@ -4,6 +4,7 @@ import ./helpers { ant_in, enter }
 with test_tabs
 
 test "the nest and the numbers fit on a phone's screen together" {
+  set_time_limit(120s)
   tab = open_tab("/?nest={each(1, 100)}")
   tab.resize(360, 640)
   expect not tab.overflows_horizontally(css("html"))

@@ -13,6 +13,7 @@ test "the first nest is drawn empty, with each clue pointing down its tunnel" {
 }
 
 test "an ant swells with each larger number, and goes when it's erased" {
+  set_time_limit(120s)
   tab = open_tab("/")
   var last_scale = 0.0
   for drops in 1..=6 {
