@@ -1,6 +1,7 @@
 // The hundred nests that the page offers. digger/main.stet wrote the files in nests/.
 //
 // Saved games and links refer to a nest by its number, so don't reorder or replace them.
+// catalog.tests has a fingerprint of each.
 import ./drops { Drops }
 import ./level { Level }
 import ./nest { Nest }

@@ -25,18 +25,39 @@ test "a later visit goes on from the nest that was last played" {
   expect nest_name(tab) == "Burrow · 8" and ant_in(tab, 1) == "6" and notes_in(tab, 2) == "14"
 }
 
+// This is how the first release wrote a save. Players have saves like it, so don't bring it up to
+// date.
+const first_release_save = `{"sheets":[[2,{"marks":[{"number":3,"notes":{"bits":0}},`
+  + `{"notes":{"bits":21}},{"notes":{"bits":38}},{"notes":{"bits":56}},`
+  + `{"notes":{"bits":0}},{"notes":{"bits":0}},{"number":6,"notes":{"bits":0}}],`
+  + `"strikes":[{"clue":2,"set":{"bits":36}}]}]],"solved":[1],"last_played":2}`
+
+test "a save from the first release still means what it did" {
+  tab = open_tab("/")
+  tab.store(:local, "honeypot-tunnels", first_release_save)
+  tab.reload()
+  expect nest_name(tab) == "Nursery · 2" and ant_in(tab, 0) == "3" and ant_in(tab, 6) == "6"
+  expect [1, 2, 3].map(chamber => notes_in(tab, chamber)) == ["135", "236", "456"]
+  tab.click("Clue 9 east")
+  expect tab.texts(css(".traced .combination[aria-pressed=true]")) == ["3 6"]
+  tab.click(css("#nest-name"))
+  expect tab.is_visible("Nest 1, solved") and tab.is_visible("Nest 2, started")
+}
+
 test "a link to no nest opens the first" {
   wanted = each("0", "101", "ant", "")
   expect nest_name(open_tab("/?nest={wanted}")) == "Nursery · 1"
 }
 
 test "a damaged save gives a blank nest that can be played" {
-  tab = open_tab("/")
-  tab.store(
-    :local,
-    "honeypot-tunnels",
-    each("nonsense", `{"sheets":{"1":{"marks":[{"number":3}]}}}`),
+  // The last of these can be read, but has too few marks for its nest.
+  damaged = each(
+    "nonsense",
+    `{"sheets":{"1":{"marks":[{"number":3}]}}}`,
+    `{"sheets":[[1,{"marks":[{"number":3}]}]]}`,
   )
+  tab = open_tab("/")
+  tab.store(:local, "honeypot-tunnels", damaged)
   tab.reload()
   enter(tab, 6, 2)
   expect tab.texts(css(".chamber .ant")) == ["2"]
