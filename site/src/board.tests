@@ -1,4 +1,5 @@
-import test_tabs { css, open_tab }
+import test_tabs { BoundingBox, css, open_tab }
+import ./catalog { load }
 import ./helpers { ant_in, enter, note }
 
 with test_tabs
@@ -10,6 +11,39 @@ test "the first nest is drawn empty, with each clue pointing down its tunnel" {
   expect tab.attribute("Row 3, chamber 2: empty", "transform") == "translate(50 87)"
   expect tab.attribute("Clue 5 west", "transform") == "translate(136 87)"
   expect tab.attribute(css(`.clue[aria-label="Clue 5 west"] path`), "transform") == "rotate(180)"
+}
+
+// Returns by how many degrees a ray from the middle of one box misses the middle of another.
+fn miss(from: BoundingBox, degrees: Int, to: BoundingBox) -> F64 {
+  right = to.x + to.width / 2.0 - from.x - from.width / 2.0
+  down = to.y + to.height / 2.0 - from.y - from.height / 2.0
+  turn = (down.atan2(right).to_degrees() - F64(degrees)).abs()
+  min(turn, (360.0 - turn).abs())
+}
+
+const clockwise: List<Text> = ["east", "southeast", "southwest", "west", "northwest", "northeast"]
+
+test "on the screen, each clue points the way that it's named, at every chamber that it counts" {
+  set_time_limit(120s)
+  number = each(3, 100)
+  clues = load(number).nest.clues
+  expect Set.of(clues.map(clue => clue.mouth.direction)).size == 6
+
+  tab = open_tab("/?nest={number}")
+  floors = tab.bounding_boxes(css(".chamber .floor"))
+  signposts = tab.bounding_boxes(css(".clue path"))
+  totals = tab.bounding_boxes(css(".clue text"))
+  for id, clue in clues {
+    name = tab.name_of(css("#clue-{id}"))
+    sixths = clockwise.find_where(way => name == "Clue {clue.total} {way}") else panic("misnamed")
+    degrees = 60 * sixths
+    expect tab.attribute(css("#clue-{id} path"), "transform") == "rotate({degrees})"
+    for chamber in clue.chambers { expect miss(signposts[id], degrees, floors[chamber]) < 2.0 }
+
+    // A signpost is round but for its tip, so its middle is a little way from its total toward the
+    // tip. The total's middle depends on the font, so this only tells the six directions apart.
+    expect miss(totals[id], degrees, signposts[id]) < 30.0
+  }
 }
 
 test "an ant swells with each larger number, and goes when it's erased" {
