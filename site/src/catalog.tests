@@ -11,6 +11,15 @@ test "every nest is solved without a guess, and has a six that hides an ant from
   expect puzzle.nest.clues.any(clue => clue.along(puzzle.answer)[..clue.chambers.size - 1].has(6))
 }
 
+// The claims about tunnels take it for granted that a place has one thing in it.
+test "no chamber or clue shares a place, and each nest is its level's size" {
+  number = each(1..=nest_count)
+  nest = load(number).nest
+  places = nest.chambers + nest.clues.map(clue => clue.mouth.place)
+  expect Set.of(places).size == places.size
+  expect nest.chambers.map(place => place.ring()).max() == level_of(number).radius
+}
+
 test "no nest is offered twice" {
   expect Set.of(Level.all.flat_map(level => file_of(level).lines())).size == nest_count
 }

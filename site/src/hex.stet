@@ -15,6 +15,7 @@ pub table Direction | code: Str | dq: Int | dr: Int | degrees: Int {
 // A clue is turned by `degrees`, but counts along `dq` and `dr`, so those have to agree. No turn is
 // east, and each 60 degrees more turns the step clockwise to the next neighbor.
 claim Direction.east.degrees == 0 and Direction.east.dq == 1 and Direction.east.dr == 0
+
 claim every from: Direction {
   any to: Direction {
     to.degrees == (from.degrees + 60) % 360 and to.dq == -from.dr and to.dr == from.dq + from.dr
