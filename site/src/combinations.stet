@@ -5,6 +5,8 @@
 import ./drops { DropSet, Drops, amounts, every_set, full }
 import ./tunnel { are_distinct, counted, meets }
 
+part proofs/combinations
+
 pub spec fn obeys(ants: [Drops], options: [DropSet]) -> Bool {
   ants.size == options.size and every i in 0..ants.size { options[i].has(ants[i]) }
 }
@@ -13,8 +15,20 @@ pub spec fn is_made_of(stretch: [Drops], set: DropSet) -> Bool {
   every drops: Drops { set.has(drops) == stretch.has(drops) }
 }
 
+pub spec fn leaves_a_choice(options: [DropSet]) -> Bool {
+  every allowed in options { not allowed.is_empty() }
+}
+
+// Whether some way to fill the tunnel obeys the marks, and meets the clue by counting just `set`.
+pub spec fn has_a_filling(set: DropSet, total: Int, options: [DropSet]) -> Bool {
+  any ants: List<Drops> {
+    obeys(ants, options) and meets(ants, total) and is_made_of(counted(ants), set)
+  }
+}
+
 pub fn combinations(total: Int, options: [DropSet]) -> List<DropSet> {
   claim every set in result { set.total() == total }
+  claim every i, set in result { not result[..i].has(set) }
 
   every_set().filter(set => set.total() == total and fits(set, options))
 }
@@ -53,11 +67,25 @@ pub proof fn nothing_possible_is_dropped(ants: [Drops], options: [DropSet], tota
   a_counted_stretch_fits(ants, options, DropSet.of(counted(ants)))
 }
 
-proof fn a_counted_stretch_fits(ants: [Drops], options: [DropSet], set: DropSet) {
-  require obeys(ants, options) and are_distinct(counted(ants)) and is_made_of(counted(ants), set)
-  claim fits(set, options) and set.total() == counted(ants).sum()
+// A chamber that allowed nothing would leave no filling at all, but the list doesn't look behind a
+// six. A player's marks always allow something.
+pub proof fn the_list_is_exact(total: Int, options: [DropSet]) {
+  require leaves_a_choice(options)
+  claim every set: DropSet {
+    combinations(total, options).has(set) == has_a_filling(set, total, options)
+  }
 
-  if ants.size > 0 and ants[0] != full {
-    a_counted_stretch_fits(ants[1..], options[1..], set.minus(ants[0]))
+  prove every set in combinations(total, options) { has_a_filling(set, total, options) } by {
+    nothing_impossible_is_listed(set, total, options)
+  }
+
+  prove every set: DropSet {
+    every ants: List<Drops> {
+      if obeys(ants, options) and meets(ants, total) and is_made_of(counted(ants), set) {
+        combinations(total, options).has(set)
+      }
+    }
+  } by {
+    a_counted_stretch_fits(ants, options, set)
   }
 }

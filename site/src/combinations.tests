@@ -41,10 +41,7 @@ fn every_filling(options: [DropSet]) -> List<List<Drops>> {
   fillings
 }
 
-type Chambers = List<(Drops, DropSet)> where it.size <= 6
-
-test "the list is exactly what trying every filling finds" (chambers: Chambers) {
-  options = chambers.map(((drops, others)) => others.plus(drops))
+fn compare_with_every_filling(options: [DropSet]) {
   var found = List.filled(37, Set<DropSet>())
   for ants in every_filling(options) {
     total = counted(ants).sum()
@@ -52,4 +49,14 @@ test "the list is exactly what trying every filling finds" (chambers: Chambers) 
   }
 
   for total, sets in found { expect Set.of(combinations(total, options)) == sets }
+}
+
+type Chambers = List<(Drops, DropSet)> where it.size <= 6
+
+test "the list is exactly what trying every filling finds" (chambers: Chambers) {
+  compare_with_every_filling(chambers.map(((drops, others)) => others.plus(drops)))
+}
+
+test "so it is in the longest tunnels, with two notes to a chamber" (notes: [[Drops; 2]; 9]) {
+  compare_with_every_filling(notes.map(pair => DropSet.of(pair)))
 }

@@ -84,7 +84,12 @@ pub fn DropSet.sole(self) -> Drops? {
 }
 
 // Returns the amounts from smallest to largest.
-pub fn DropSet.list(self) -> List<Drops> { amounts.filter(drops => @has(drops)) }
+pub fn DropSet.list(self) -> List<Drops> {
+  claim every drops: Drops { result.has(drops) == @has(drops) }
+  claim every i in 1..result.size { result[i - 1] < result[i] }
+
+  amounts.filter(drops => @has(drops))
+}
 
 pub fn DropSet.count(self) -> Int { amounts.count(drops => @has(drops)) }
 

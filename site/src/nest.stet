@@ -46,6 +46,7 @@ pub fn Mouth.tunnel(self, chambers: [Hex]) -> List<Size> {
   var found = List<Size>(), place = @place.step(@direction)
   while chambers.find(place) is some(chamber) {
     invariant is_ahead(place, self, found.size + 1)
+
     found.push(chamber)
     place = place.step(@direction)
   }

@@ -1,6 +1,8 @@
 // What the player has written in a nest.
 import json { Json }
-import ./combinations { combinations, nothing_possible_is_dropped }
+import ./combinations {
+  combinations, has_a_filling, nothing_possible_is_dropped, the_list_is_exact,
+}
 import ./drops { DropSet, Drops }
 import ./nest { Clue, Nest }
 import ./tunnel { counted, meets }
@@ -43,13 +45,27 @@ pub Sheet is Json
 
 pub fn Sheet.blank(size: Size) -> Sheet { Sheet { marks: List.filled(size, Mark {}) } }
 
-pub fn Sheet.numbers(self) -> List<Drops?> { @marks.map(mark => mark.number) }
+pub fn Sheet.numbers(self) -> List<Drops?> {
+  claim result.size == @marks.size and every i, mark in @marks { result[i] == mark.number }
 
-pub fn Sheet.options(self) -> List<DropSet> { @marks.map(mark => mark.options()) }
+  @marks.map(mark => mark.number)
+}
+
+pub fn Sheet.options(self) -> List<DropSet> {
+  claim result.size == @marks.size and every i, mark in @marks { result[i] == mark.options() }
+
+  @marks.map(mark => mark.options())
+}
 
 pub fn Sheet.combinations_for(self, clue: Clue) -> List<DropSet> {
   require clue.is_within(@marks.size)
 
+  // A combination is listed exactly when the clue and the player's marks allow it.
+  claim every set: DropSet {
+    result.has(set) == has_a_filling(set, clue.total, clue.along(@options()))
+  }
+
+  proof the_list_is_exact(clue.total, clue.along(@options()))
   combinations(clue.total, clue.along(@options()))
 }
 
