@@ -38,7 +38,17 @@ pub fn is_possible(total: Int, options: [DropSet]) -> Bool {
     if obeys(ants, options) and meets(ants, total) { result }
   }
 
+  claim if result and leaves_a_choice(options) {
+    any ants: List<Drops> { obeys(ants, options) and meets(ants, total) }
+  }
+
   listed = combinations(total, options)
+  prove if leaves_a_choice(options) and not listed.is_empty() {
+    has_a_filling(listed[0], total, options)
+  } by {
+    nothing_impossible_is_listed(listed[0], total, options)
+  }
+
   prove every ants: List<Drops> {
     if obeys(ants, options) and meets(ants, total) { not listed.is_empty() }
   } by {

@@ -14,10 +14,15 @@ pub fn reach(ants: [Drops]) -> Size {
   if ants.find(full) is some(plug) { plug + 1 } else { ants.size }
 }
 
-pub fn counted(ants: [Drops]) -> [Drops] { ants[..reach(ants)] }
+pub fn counted(ants: [Drops]) -> [Drops] {
+  claim result.size == reach(ants) and every i, drops in result { drops == ants[i] }
+
+  ants[..reach(ants)]
+}
 
 pub fn first_repeat(ants: [Drops]) -> Drops? {
   claim (result is none) == are_distinct(ants)
+  claim if result is some(drops) { ants.count(other => other == drops) >= 2 }
 
   for i, drops in ants {
     if ants[..i].has(drops) { return drops }
