@@ -17,6 +17,17 @@ test "a solved nest is counted once, and leads to the next" {
   expect tab.count(css(".chamber .ant")) == 0 and tab.is_disabled("Undo")
 }
 
+test "a nest isn't solved by notes, or by being full" {
+  tab = open_tab("/")
+  for chamber, drops in [5, 4, 2, 6, 5, 1] { enter(tab, chamber, drops) }
+  note(tab, 6, [4])
+  expect not tab.is_visible("The larder is full!")
+  enter(tab, 6, 3)
+  expect not tab.is_visible("The larder is full!")
+  tab.click(css("#nest-name"))
+  expect tab.is_visible("0 of 100 solved") and tab.is_visible("Nest 1, started")
+}
+
 test "a later visit goes on from the nest that was last played" {
   tab = open_tab("/?nest=8")
   enter(tab, 1, 6)

@@ -15,6 +15,7 @@ pub Progress is Json
 pub fn Progress.sheet(self, number: NestNumber, size: Size) -> Sheet {
   // Whatever was saved, the page gets a mark for each chamber.
   claim result.marks.size == size
+  claim if @sheets.get(number) is some(kept) and kept.marks.size == size { result == kept }
 
   if @sheets.get(number) is some(sheet) and sheet.marks.size == size { return sheet }
   Sheet.blank(size)
@@ -22,12 +23,19 @@ pub fn Progress.sheet(self, number: NestNumber, size: Size) -> Sheet {
 
 // A nest stays solved even if it's cleared to be played again.
 pub fn Progress.keep(edit self, number: NestNumber, nest: Nest, sheet: Sheet) {
+  require sheet.marks.size == nest.chambers.size
   claim @sheets.get(number) == sheet
   claim every other: Int {
     if other != number { @sheets.get(other) == (old @sheets).get(other) }
   }
 
   claim every other in old @solved { @solved.has(other) }
+
+  // A nest is counted as solved when its own sheet solves it, and in no other way.
+  claim if sheet.solves(nest) { @solved.has(number) }
+  claim every other in @solved {
+    (old @solved).has(other) or (other == number and sheet.solves(nest))
+  }
 
   @sheets[number] = sheet
   @last_played = number
@@ -44,7 +52,18 @@ pub fn Progress.standing(self, number: NestNumber) -> Standing {
 
 // Looks onward from `number`, and then from the start.
 pub fn Progress.next_unsolved(self, number: NestNumber) -> NestNumber? {
+  claim if result is some(next) { next != number and not @solved.has(next) }
+  claim if result is none {
+    every other: NestNumber { other == number or @solved.has(other) }
+  }
+
   for step in 0..nest_count - 1 {
+    invariant every other: NestNumber {
+      if number < other <= number + step or other + nest_count <= number + step {
+        @solved.has(other)
+      }
+    }
+
     next = (number + step) % nest_count + 1
     if not @solved.has(next) { return next }
   }

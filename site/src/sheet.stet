@@ -89,6 +89,11 @@ pub fn Sheet.toggle_strike(edit self, strike: Strike) {
 
 pub fn Sheet.is_blank(self) -> Bool { self == Sheet.blank(@marks.size) }
 
+// Whether every chamber has a number, and those numbers are `ants`.
+pub spec fn Sheet.is_filled_with(self, ants: [Drops]) -> Bool {
+  ants.size == @marks.size and every i, mark in @marks { mark.number == ants[i] }
+}
+
 // An empty chamber leaves the list of ants too short to be an answer.
 pub fn Sheet.solves(self, nest: Nest) -> Bool {
   require @marks.size == nest.chambers.size
@@ -96,5 +101,16 @@ pub fn Sheet.solves(self, nest: Nest) -> Bool {
     every mark in @marks { mark.number is not none }
   }
 
-  nest.is_solved_by(@marks.filter_map(mark => mark.number))
+  // A sheet is solved exactly when it's full and meets every clue.
+  claim result == any ants: List<Drops> {
+    @is_filled_with(ants) and every clue in nest.clues { meets(clue.along(ants), clue.total) }
+  }
+
+  written = @marks.filter_map(mark => mark.number)
+  prove if written.size == @marks.size { @is_filled_with(written) }
+  prove every ants: List<Drops> {
+    if @is_filled_with(ants) { ants == written }
+  }
+
+  nest.is_solved_by(written)
 }
