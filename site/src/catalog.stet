@@ -33,7 +33,12 @@ pub fn level_of(number: NestNumber) -> Level {
   Level.all.first_where(level => numbers_in(level).has(number)) else panic("a nest is missing")
 }
 
-pub data Puzzle { nest: Nest, answer: List<Drops> }
+// The page can only open a nest that has exactly one answer.
+pub type Puzzle { pub readonly nest: Nest, pub readonly answer: List<Drops> }
+  claim @nest.is_solved_by(@answer)
+  claim every other: List<Drops> {
+    if @nest.is_solved_by(other) { other == @answer }
+  }
 
 pub fn load(number: NestNumber) -> Puzzle {
   level = level_of(number)

@@ -24,6 +24,27 @@ test "a hint names each clue that it needs" {
     == "Together, the clues 9 southwest and 5 west leave only 4 for this chamber."
 }
 
+test "a hint that needs three clues names all three, and lights the first" {
+  // In the middle chamber, only the 11 rules out a 1, only the 10 a 2, and only the 7 a 5.
+  tab = open_tab("/?nest=6")
+  note(tab, 1, [2, 5])
+  note(tab, 4, [1, 4])
+  note(tab, 6, [1, 4])
+  tab.click("Hint")
+  expect selection(tab) == "chamber-3" and tab.texts(css(".traced .trace")) == ["10"]
+  expect hint_text(tab)
+    == "Together, the clues 10 east, 11 northeast and 7 northwest leave only 4 or 6 for this chamber."
+}
+
+test "a hint names no clue when a single note has settled the chamber" {
+  tab = open_tab("/")
+  note(tab, 3, [6])
+  tab.click("Hint")
+  expect hint_text(tab) == "Your notes leave only 6 for this chamber."
+  tab.click("Fill it in")
+  expect ant_in(tab, 3) == "6"
+}
+
 test "when no chamber is certain yet, a hint offers notes" {
   // A 7 in three chambers is 1 then 6, or else 1, 2 and 4 in any order.
   tab = open_tab("/?nest=7")

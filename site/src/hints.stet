@@ -1,10 +1,10 @@
 // Finds the next thing that a player could work out from their own marks.
 import ./catalog { Puzzle }
-import ./combinations { obeys }
+import ./combinations { leaves_a_choice, obeys }
 import ./drops { DropSet, Drops }
 import ./nest { Clue, Nest }
 import ./sheet { Sheet }
-import ./solver { possible_at }
+import ./solver { could_hold, possible_at }
 
 // The clues in `reasons` leave only the amounts in `left`.
 pub data Deduction { left: DropSet, reasons: List<Clue> }
@@ -12,8 +12,52 @@ pub data Deduction { left: DropSet, reasons: List<Clue> }
 pub type Advice = wrong_number(Drops) | wrong_notes | deduce(Deduction)
 pub data Hint { chamber: Size, advice: Advice }
 
+// Whether this clue, read by itself, lets the chamber hold `drops`.
+spec fn allows(clue: Clue, chamber: Size, drops: Drops, options: [DropSet]) -> Bool {
+  depth = clue.chambers.find(chamber) else return true
+  clue.is_within(options.size) and could_hold(depth, drops, clue.total, clue.along(options))
+}
+
+// Whether `left` has just the amounts that the marks and each of these clues allow in the chamber.
+spec fn leave(clues: [Clue], left: DropSet, chamber: Size, options: [DropSet]) -> Bool {
+  chamber < options.size and every drops: Drops {
+    left.has(drops)
+      == (options[chamber].has(drops)
+        and every clue in clues { allows(clue, chamber, drops, options) })
+  }
+}
+
+spec fn Deduction.is_justified(self, nest: Nest, chamber: Size, options: [DropSet]) -> Bool {
+  leave(@reasons, @left, chamber, options)
+    and every clue in @reasons { nest.clues.has(clue) and clue.chambers.has(chamber) }
+}
+
 // A mistake comes first, since anything that's worked out from it could be wrong too.
 pub fn find_hint(puzzle: Puzzle, sheet: Sheet) -> Hint? {
+  require sheet.marks.size == puzzle.answer.size
+
+  // A mistake is pointed out exactly when there is one, and it's the mistake that the hint says.
+  claim (result?.advice is some(:wrong_number(_) | :wrong_notes))
+    == not obeys(puzzle.answer, sheet.options())
+  claim if result is some(hint) and hint.advice is :wrong_number(drops) {
+    sheet.marks[hint.chamber].number == drops and puzzle.answer[hint.chamber] != drops
+  }
+
+  claim if result is some(hint) and hint.advice is :wrong_notes {
+    mark = sheet.marks[hint.chamber]
+    mark.number is none and not mark.options().has(puzzle.answer[hint.chamber])
+  }
+
+  // The clues that a hint names cross its chamber, and by themselves leave just what it says.
+  claim if result is some(hint) and hint.advice is :deduce(step) {
+    step.is_justified(puzzle.nest, hint.chamber, sheet.options())
+  }
+
+  // No step overwrites a number, or leads a player away from the answer.
+  claim if result is some(hint) and hint.advice is :deduce(step) {
+    sheet.marks[hint.chamber].number is none and step.left.has(puzzle.answer[hint.chamber])
+  }
+
   if find_mistake(puzzle.answer, sheet) is some(mistake) { return mistake }
   easiest_step(puzzle.nest, sheet)
 }
@@ -32,9 +76,19 @@ fn find_mistake(answer: [Drops], sheet: Sheet) -> Hint? {
 
 // The easiest step leaves the fewest amounts, and then takes the fewest clues.
 fn easiest_step(nest: Nest, sheet: Sheet) -> Hint? {
+  claim if result is some(hint) and hint.advice is :deduce(step) {
+    step.is_justified(nest, hint.chamber, sheet.options())
+      and sheet.marks[hint.chamber].number is none
+  }
+
   options = sheet.options()
+  prove leaves_a_choice(options)
   var steps = List<(Size, Deduction)>()
   for chamber, mark in sheet.marks {
+    invariant every found in steps {
+      found.1.is_justified(nest, found.0, options) and sheet.marks[found.0].number is none
+    }
+
     if mark.number is not none { continue }
     step = deduce_at(nest, chamber, options)
     if step.left != options[chamber] or step.left.count() == 1 { steps.push((chamber, step)) }
@@ -48,6 +102,8 @@ fn deduce_at(nest: Nest, chamber: Size, options: [DropSet]) -> Deduction {
   claim every ants: List<Drops> {
     if nest.is_solved_by(ants) and obeys(ants, options) { result.left.has(ants[chamber]) }
   }
+
+  claim if leaves_a_choice(options) { result.is_justified(nest, chamber, options) }
 
   crossing = nest.clues_through(chamber)
   left = left_by(crossing, chamber, options)
@@ -63,6 +119,8 @@ fn deduce_at(nest: Nest, chamber: Size, options: [DropSet]) -> Deduction {
 }
 
 fn left_by(clues: [Clue], chamber: Size, options: [DropSet]) -> DropSet {
+  claim if leaves_a_choice(options) { leave(clues, result, chamber, options) }
+
   var left = options[chamber]
   for clue in clues {
     depth = clue.chambers.find(chamber) else continue
@@ -73,6 +131,15 @@ fn left_by(clues: [Clue], chamber: Size, options: [DropSet]) -> DropSet {
 }
 
 pub fn Hint.follow(self, edit sheet: Sheet) {
+  // Taking a hint writes just what it says, and in its own chamber alone.
+  claim sheet.marks.size == old sheet.marks.size and sheet.strikes == old sheet.strikes
+  claim every other, kept in old sheet.marks { other == @chamber or sheet.marks[other] == kept }
+  claim if @advice is :deduce(step)
+      and not step.left.is_empty()
+      and old sheet.marks[@chamber].number is none {
+    sheet.marks[@chamber].options() == step.left
+  }
+
   edit mark = sheet.marks[@chamber]
   match @advice {
     :wrong_number(_) | :wrong_notes => mark.erase()

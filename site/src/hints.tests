@@ -21,3 +21,22 @@ test "hints alone solve every nest, and never rule out its answer" {
 test "hints lead out of any muddle" (marks: [Mark; 7]) {
   follow_to_the_end(load(3), Sheet { marks })
 }
+
+test "a hint names enough clues to leave what it says, and none that it could do without" {
+  puzzle = load(each(6, 17, 26))
+  var sheet = Sheet.blank(puzzle.answer.size), most_named = 0
+  for _ in 0..5 * sheet.marks.size {
+    hint = find_hint(puzzle, sheet) else break
+    :deduce(step) = hint.advice else panic("no mistake was made")
+    expect left_by(step.reasons, hint.chamber, sheet.options()) == step.left
+    for spare in step.reasons {
+      others = step.reasons.filter(clue => clue != spare)
+      expect left_by(others, hint.chamber, sheet.options()) != step.left
+    }
+
+    most_named = max(most_named, step.reasons.size)
+    hint.follow(edit sheet)
+  }
+
+  expect most_named >= 3
+}

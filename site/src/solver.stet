@@ -1,9 +1,16 @@
 // Solves a nest as a person would: it takes one clue at a time, crosses out what that clue rules
 // out, and never guesses.
-import ./combinations { is_possible, obeys }
+import ./combinations { is_possible, leaves_a_choice, obeys }
 import ./drops { DropSet, Drops, amounts }
 import ./nest { Clue, Nest }
 import ./tunnel { meets }
+
+// Whether some way to fill a tunnel obeys its marks, meets its clue, and has `drops` at that depth.
+pub spec fn could_hold(depth: Size, drops: Drops, total: Int, tunnel: [DropSet]) -> Bool {
+  any ants: List<Drops> {
+    obeys(ants, tunnel) and meets(ants, total) and ants.get(depth) == drops
+  }
+}
 
 // Returns what this clue leaves for the chamber that's `depth` steps into its tunnel. `options`
 // covers the whole nest.
@@ -12,6 +19,12 @@ pub fn possible_at(clue: Clue, depth: Size, options: [DropSet]) -> DropSet {
   claim every ants: List<Drops> {
     if obeys(ants, options) and meets(clue.along(ants), clue.total) {
       result.has(ants[clue.chambers[depth]])
+    }
+  }
+
+  claim if leaves_a_choice(options) {
+    every drops: Drops {
+      result.has(drops) == could_hold(depth, drops, clue.total, clue.along(options))
     }
   }
 
@@ -29,6 +42,8 @@ fn can_hold(depth: Size, drops: Drops, total: Int, tunnel: [DropSet]) -> Bool {
   claim every ants: List<Drops> {
     if obeys(ants, tunnel) and meets(ants, total) and ants[depth] == drops { result }
   }
+
+  claim if leaves_a_choice(tunnel) { result == could_hold(depth, drops, total, tunnel) }
 
   if not tunnel[depth].has(drops) { return false }
   var trial: List<DropSet> = copy tunnel
