@@ -46,6 +46,24 @@ test "on the screen, each clue points the way that it's named, at every chamber 
   }
 }
 
+const signpost_radius = 25.0
+
+fn numbers_in(attribute: Str) -> List<F64> {
+  attribute.replace("(", " ").replace(")", " ").words().list().filter_map(word => word.to_float())
+}
+
+test "the drawing has room for every clue, in each size of nest" {
+  tab = open_tab("/?nest={each(3, 8, 27, 100)}")
+  [left, top, width, height] =
+    numbers_in(tab.attribute(css(".board"), "viewBox") else "") else panic("it should have a size")
+  for id in 0..tab.count(css(".clue")) {
+    [x, y] = numbers_in(tab.attribute(css("#clue-{id}"), "transform") else "")
+      else panic("it should have a place")
+    expect min(x - left, left + width - x) >= signpost_radius
+    expect min(y - top, top + height - y) >= signpost_radius
+  }
+}
+
 test "an ant swells with each larger number, and goes when it's erased" {
   set_time_limit(120s)
   tab = open_tab("/")
@@ -53,6 +71,7 @@ test "an ant swells with each larger number, and goes when it's erased" {
   for drops in 1..=6 {
     enter(tab, 3, drops)
     expect ant_in(tab, 3) == "{drops}"
+    expect tab.is_visible(css("#chamber-3 .full")) == (drops == 6)
     style = tab.attribute(css("#chamber-3 .belly"), "style") else ""
     scale = style.cut('(').1?.cut(')').0.to_float() else panic("she should have a size")
     expect scale > last_scale

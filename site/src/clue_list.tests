@@ -1,5 +1,10 @@
+import json
 import test_tabs { BrowserTab, css, open_tab }
+import ./catalog { load }
+import ./drops { Drops }
 import ./helpers { enter, note, select, selection }
+import ./progress { Progress }
+import ./sheet { Mark, Sheet }
 
 with test_tabs
 
@@ -66,6 +71,12 @@ test "a clue says how it stands" {
   expect progress(tab) == sentence
 }
 
+test "a clue that's met by its whole tunnel doesn't speak of a plug" {
+  tab = open_tab("/")
+  for (chamber, drops) in [(1, 2), (3, 3), (5, 5)] { enter(tab, chamber, drops) }
+  expect progress(tab) == "Met."
+}
+
 test "a combination is struck out for one clue only, and can be brought back" {
   tab = open_tab("/")
   select(tab, 3)
@@ -93,4 +104,54 @@ test "a clue says so when the selected chamber is behind its six" {
   expect tab.count(css(".uncounted")) == 0
   select(tab, 5)
   expect tab.count(css(".uncounted")) == 1 and tab.is_visible(css("#entry-1 .uncounted"))
+}
+
+// Mostly right numbers, with some notes, some gaps and a few mistakes.
+fn half_done(answer: [Drops]) -> Sheet {
+  marks = List.filled_by(answer.size, chamber => match chamber % 11 {
+    0 => Mark { number: answer[chamber] % 6 + 1 }
+    3 | 7 => Mark { notes: DropSet.of([1, 4, answer[chamber]]) }
+    4 | 8 | 9 => Mark {}
+    else => Mark { number: answer[chamber] }
+  })
+
+  Sheet { marks }
+}
+
+// The proofs stop at the views, so this compares what's drawn with what the proved functions say.
+fn read_back(tab: BrowserTab, clue: Clue, sheet: Sheet) {
+  numbers = clue.along(sheet.numbers())
+  verdict = judge(clue.total, numbers)
+  for part in ["#clue-{clue.id}", "#entry-{clue.id}"] {
+    expect tab.texts(css("{part} .signpost")) == ["{clue.total}"]
+    expect tab.attribute(css("{part} .signpost path"), "transform")
+      == "rotate({clue.mouth.direction.degrees})"
+    expect tab.is_visible(css("{part} .met")) == (verdict == :met)
+    expect tab.is_visible(css("{part} .broken")) == (verdict is :broken(_))
+  }
+
+  possible = sheet.combinations_for(clue).map(set => set.list().map(drops => "{drops}").join(" "))
+  expect tab.texts(css("#entry-{clue.id} .combination")) == possible.sorted()
+
+  expect tab.count(css(".in_reach")) == furthest_reach(numbers)
+  for depth, chamber in clue.chambers {
+    lighting = if depth < furthest_reach(numbers) { "in_reach" } else { "plugged" }
+    expect tab.is_visible(css("#chamber-{chamber}.{lighting}"))
+  }
+}
+
+test "in a large nest, every clue shows its whole list, its verdict and its reach" {
+  set_time_limit(120s)
+  puzzle = load(67)
+  expect puzzle.nest.clues.any(clue => clue.chambers.size == 9)
+  sheet = if each(true, false) { Sheet.blank(puzzle.answer.size) } else { half_done(puzzle.answer) }
+  var saved = Progress {}
+  saved.keep(67, puzzle.nest, sheet)
+
+  tab = open_tab("/?nest=67")
+  tab.store(:local, "honeypot-tunnels", json.encode(saved))
+  for clue in puzzle.nest.clues {
+    tab.click(css("#clue-{clue.id}"))
+    read_back(tab, clue, sheet)
+  }
 }
