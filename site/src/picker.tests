@@ -24,6 +24,24 @@ test "each nest keeps its own marks, and the picker shows how far each has got" 
   expect tab.is_visible("1 of 100 solved") and tab.count(css(".comb button")) == 100
 }
 
+test "a nest stays solved when it's cleared" {
+  tab = open_tab("/")
+  solve_first_nest(tab)
+  tab.click("Restart")
+  tab.click("Clear the nest")
+  tab.reload()
+  choose(tab, "Nest 1, solved")
+  expect tab.count(css(".chamber .ant")) == 0 and not tab.is_visible("The larder is full!")
+}
+
+test "a hint doesn't follow the player to another nest" {
+  tab = open_tab("/")
+  tab.click("Hint")
+  expect tab.is_visible(css(".hint"))
+  choose(tab, "Nest 2, untouched")
+  expect not tab.is_visible(css(".hint"))
+}
+
 test "choosing the nest that's open keeps its history" {
   tab = open_tab("/")
   enter(tab, 0, 5)

@@ -45,6 +45,8 @@ pub fn Progress.keep(edit self, number: NestNumber, nest: Nest, sheet: Sheet) {
 pub type Standing = untouched | started | solved
 
 pub fn Progress.standing(self, number: NestNumber) -> Standing {
+  claim (result == :solved) == @solved.has(number)
+
   if @solved.has(number) { return :solved }
   sheet = @sheets.get(number) else return :untouched
   if sheet.is_blank() { :untouched } else { :started }

@@ -25,12 +25,21 @@ pub fn Mark.options(self) -> DropSet {
 
 // Noting an amount in a filled chamber takes its number out, so that the note can be seen.
 pub fn Mark.toggle_note(edit self, drops: Drops) {
+  claim @number is none
+  claim @notes.has(drops) == (old @number is not none or not old @notes.has(drops))
+  claim every other: Drops {
+    other == drops or @notes.has(other) == (old @notes).has(other)
+  }
+
   is_showing = @number is none and @notes.has(drops)
   @notes = if is_showing { @notes.minus(drops) } else { @notes.plus(drops) }
   @number = none
 }
 
 pub fn Mark.erase(edit self) {
+  claim @number is none
+  claim if old @number is none { @notes.is_empty() } else { @notes == old @notes }
+
   if @number is none { @notes = DropSet.empty() }
   @number = none
 }
@@ -80,6 +89,11 @@ pub proof fn right_marks_keep_the_answer_listed(sheet: Sheet, clue: Clue, answer
 }
 
 pub fn Sheet.toggle_strike(edit self, strike: Strike) {
+  claim @marks == old @marks
+  claim every other: Strike {
+    (@strikes.has(other) != (old @strikes).has(other)) == (other == strike)
+  }
+
   if @strikes.has(strike) {
     @strikes.retain(other => other != strike)
   } else {
