@@ -105,25 +105,33 @@ pub fn ask_for_hint() {
 }
 
 pub fn follow_hint() {
+  catch_up()
   taken = @hint else return
   change(it => taken.follow(edit it))
 }
 
 pub fn undo() {
+  catch_up()
   var changed = copy @sheet
   if @history.undo(edit changed) { save(changed) }
 }
 
 pub fn redo() {
+  catch_up()
   var changed = copy @sheet
   if @history.redo(edit changed) { save(changed) }
 }
 
 fn change(make_change: fn(edit Sheet)) {
+  catch_up()
   var changed = copy @sheet
   @history.change(edit changed, make_change)
   if changed != @sheet { save(changed) }
 }
+
+// A move saves the whole sheet, so it has to start from the newest one. A tab that was frozen may
+// not have heard of that.
+fn catch_up() { @saved.read_again() }
 
 fn save(changed: Sheet) {
   @hint = none

@@ -82,9 +82,50 @@ test "two tabs share a nest, and neither can undo the other's work" {
   expect first.is_disabled("Undo")
 }
 
+test "two tabs on different nests each keep their own marks" {
+  (first, second) = (open_tab("/?nest=1"), open_tab("/?nest=2"))
+  for chamber in 0..2 {
+    enter(first, chamber, 5)
+    enter(second, chamber, 3)
+  }
+
+  first.reload()
+  second.reload()
+  expect first.texts(css(".chamber .ant")) == ["5", "5"]
+  expect second.texts(css(".chamber .ant")) == ["3", "3"]
+}
+
+// A tab isn't told of saves while the browser has it frozen.
+test "a tab that missed another's save doesn't erase that tab's marks" {
+  (button, ants) = each(("Enter 2", "2 6"), ("Undo", "5 6"), ("Redo", "5 6"), ("Fill it in", "5 6"))
+  (tab, other) = (open_tab("/"), open_tab("/", browser: "other"))
+  for drops in [5, 3] { enter(tab, 0, drops) }
+  tab.click("Undo")
+  if button == "Fill it in" { tab.click("Hint") }
+
+  enter(other, 0, 5)
+  enter(other, 3, 6)
+  tab.store(:local, "honeypot-tunnels", other.stored(:local, "honeypot-tunnels"), is_heard: false)
+  tab.click(button)
+  tab.reload()
+  expect tab.texts(css(".chamber .ant")).join(" ") == ants
+}
+
 test "the game goes on when the browser has no room to save it" {
   tab = open_tab("/")
   tab.set_storage_full(true)
   solve_first_nest(tab)
   expect tab.is_visible("The larder is full!")
+}
+
+test "moves that couldn't be saved aren't lost to an older save" {
+  tab = open_tab("/")
+  enter(tab, 0, 5)
+  tab.set_storage_full(true)
+  for (chamber, drops) in [(1, 4), (2, 2), (3, 1)] { enter(tab, chamber, drops) }
+  tab.click("Undo")
+  tab.set_storage_full(false)
+  enter(tab, 4, 5)
+  tab.reload()
+  expect tab.texts(css(".chamber .ant")) == ["5", "4", "2", "5"]
 }
