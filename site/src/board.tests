@@ -113,3 +113,11 @@ test "each note has its own place, in two rows of three" {
 
   expect places == ["-22 -5", "22 -5", "0 22"]
 }
+
+test "a screen reader is told each chamber's number or notes" {
+  tab = open_tab("/")
+  enter(tab, 1, 4)
+  note(tab, 4, [5, 2])
+  expect tab.name_of(css("#chamber-1")) == "Row 1, chamber 2: 4 drops"
+  expect tab.name_of(css("#chamber-4")) == "Row 2, chamber 3: notes 2 5"
+}

@@ -63,6 +63,9 @@ test "a hint points out a wrong number or wrong notes first" {
   tab.click("Take it out")
   tab.click("Hint")
   expect selection(tab) == "chamber-4" and tab.is_visible("Erase them")
+  expect hint_text(tab) == "The notes in this chamber leave out its real number."
+  tab.click("Erase them")
+  expect notes_in(tab, 4) == ""
 }
 
 test "a hint goes once its words could mean another chamber" {

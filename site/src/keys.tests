@@ -12,6 +12,16 @@ test "the arrows zigzag down a column, stop at the edge, and take the focus alon
   }
 }
 
+test "left and right visit every chamber, and stop at the ends" {
+  tab = open_tab("/")
+  for (key, chambers) in [("right", [1, 2, 3, 4, 5, 6, 6]), ("left", [5, 4, 3, 2, 1, 0, 0])] {
+    for chamber in chambers {
+      tab.press(key)
+      expect selection(tab) == "chamber-{chamber}"
+    }
+  }
+}
+
 test "digits write numbers, or notes after N" {
   tab = open_tab("/")
   for key in ["4", "7", "0", "ctrl+2"] { tab.press(key) }
@@ -43,4 +53,10 @@ test "Enter lights each of a chamber's tunnels in turn" {
     tab.press("enter")
     expect tab.texts(css(".traced .trace")).join("") == total
   }
+}
+
+test "Enter on a clue lights that clue's tunnel" {
+  tab = open_tab("/")
+  tab.press_in("Clue 5 west", "enter")
+  expect tab.texts(css(".traced .trace")) == ["5"] and selection(tab) == "chamber-6"
 }
