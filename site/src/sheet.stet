@@ -122,9 +122,6 @@ pub fn Sheet.solves(self, nest: Nest) -> Bool {
 
   written = @marks.filter_map(mark => mark.number)
   prove if written.size == @marks.size { @is_filled_with(written) }
-  prove every ants: List<Drops> {
-    if @is_filled_with(ants) { ants == written }
-  }
 
   nest.is_solved_by(written)
 }

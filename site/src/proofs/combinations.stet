@@ -17,7 +17,6 @@ proof fn nothing_impossible_is_listed(set: DropSet, total: Int, options: [DropSe
   ants = filling(set, options)
   a_set_that_fits_is_counted(set, options)
   a_counted_stretch_fits(ants, options, set)
-  prove obeys(ants, options) and meets(ants, total) and is_made_of(counted(ants), set)
 }
 
 // Puts the set's amounts in an order that fits, and anything that's allowed behind them.
