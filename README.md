@@ -23,32 +23,44 @@ Where the brief is silent, these were decided.
 - A tunnel with no six is counted to its end. A line of chambers with no clue has no rule, and may have repeats. A tunnel may have a clue at each end.
 - Only numbers turn a clue green or red. A combination that's struck out by hand stays in the list with a line through it, and affects nothing else.
 - A number hides its chamber's notes until it's erased. A note made in a filled chamber takes the number out.
-- Each nest's marks are saved in the browser, and a nest stays counted as solved if it's cleared. `?nest=40` links to a nest.
+- Each nest's marks are saved in the browser, and a nest stays counted as solved if it's cleared. `?nest=40` links to a nest, so a nest never changes its number.
 - Undo goes back only as far as the last reload, change of nest, or move in another tab.
+- A move starts from the newest save, so it keeps what another tab has written. Browsers have no lock on saves, so of two moves within a few milliseconds, one may be lost.
 
 ## What's proved
 
-These hold for every input on which the function returns.
+These hold for every input on which the function returns. They all stop short of the page: no claim says what it draws, or which values it passes to these functions.
 
+- A clue's tunnel is the straight, unbroken run of chambers from its mouth, and ends only at solid earth (nest.stet). Each direction's angle agrees with the way that it steps across the grid (hex.stet).
 - The test of whether a tunnel meets its clue follows rules 1 and 2, and nothing behind a six can change its answer (tunnel.stet).
-- Rule 3: if some way of filling a tunnel meets its clue and agrees with the player's numbers and notes, its combination is in the list. Every entry adds up to the clue (combinations.stet, sheet.stet).
-- A clue that's judged met or broken stays so, however its empty chambers are filled (verdict.stet).
-- If the solver gives an answer, that answer meets every clue and no other does (solver.stet). Each nest goes through the solver as it's opened.
-- If the player's marks are right so far, the numbers that a hint works out for a chamber include the true one (hints.stet).
-- Recording one nest's marks leaves the other nests' marks alone, and no solved nest is forgotten (progress.stet).
+- Rule 3, both ways: a combination is in the list, once, exactly when some way of filling the tunnel gives it, meets the clue, and agrees with the player's numbers and notes. The tunnel can be of any length (combinations.stet, sheet.stet).
+- A clue is judged met exactly when every way of filling its empty chambers meets it, and broken exactly when none does. If the reason given is a repeat or a wrong sum, that's true of the ants that it counts (verdict.stet).
+- A sheet is solved exactly when every chamber has a number and every clue is met (sheet.stet).
+- If the solver gives an answer, that answer meets every clue and no other does (solver.stet).
+- A hint points out a mistake exactly when some mark rules out the answer, and the mark that it points to is such a one (hints.stet).
+- Any other hint is about a chamber with no number, and keeps its true one. The clues that it names cross that chamber, and with the player's marks they leave exactly the numbers that it says. Taking it marks those numbers, and changes no other chamber (hints.stet).
+- Making a note leaves the chamber's other notes alone, and erasing a number leaves them all. Striking out a combination changes no mark, and no other strike (sheet.stet).
+- Recording one nest's marks leaves the other nests' marks alone. It counts that nest as solved if the marks solve it, counts no other, and forgets none. The next nest that's offered is another unsolved one, as long as there is one (progress.stet).
+
+## What's checked as the page runs
+
+Each nest goes through the solver as it's opened, and one that doesn't come out with exactly one answer won't open (catalog.stet).
 
 ## What's only tested
 
-- The list has no impossible entries. It's compared with trying every filling of generated tunnels.
-- A clue is judged met or broken as soon as it can be, and the reason given is the right one.
-- Which chambers a clue's tunnel runs through, and reading a nest from its text.
+- Each of the hundred numbers leads to the nest that was published under it, with its chambers and clues in the order that saves rely on. A save from the first release still means what it did.
+- Reading a nest from its text, and that no two of a nest's chambers and clues share a place.
 - All hundred nests can be solved without a guess, and by following hints alone.
-- Noticing that a nest is solved, and choosing which hint to give.
-- All that the page draws and does, including the ants' sizes, the keys, undo, the browser's storage, two tabs at once and a phone's screen.
+- Choosing which hint to give, that it names no clue that it could do without, and taking a mistake out.
+- Choosing which reason to give for a broken clue.
+- On the screen, each clue points at the chambers that it counts. That's measured in Chromium, in two nests that each have all six directions.
+- The page shows each clue's whole list, its color and its reach. That's read back for every clue of one large nest.
+- Numbers, notes, strikes, undo, restarting and reloading, which are compared with a plain model over four long games.
+- All else that the page draws and does, including the wording, the ants' sizes, the keys, the browser's storage, two tabs at once and a phone's screen.
 
 ## The code
 
-In site/src, the files named above have the rules, game.stet has the state, and app.stet puts the views together. digger/ is the command that invented the nests in site/src/nests. It orders each size by how slowly the solver gets through them, which is only a guess at how hard a person will find them.
+In site/src, the files named above have the rules, proofs/ has the longer lemmas, game.stet has the state, and app.stet puts the views together. digger/ is the command that invented the nests in site/src/nests. It orders each size by how slowly the solver gets through them, which is only a guess at how hard a person will find them.
 
 The page uses Stet's look, icons, dialog, shortcuts and undo. It leaves out these parts.
 
