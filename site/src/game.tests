@@ -95,6 +95,18 @@ test "two tabs on different nests each keep their own marks" {
   expect second.texts(css(".chamber .ant")) == ["3", "3"]
 }
 
+test "a restart can still be undone after another tab has played in another nest" {
+  (first, second) = (open_tab("/?nest=1"), open_tab("/?nest=2"))
+  enter(first, 0, 5)
+  first.click("Restart")
+  first.click("Clear the nest")
+  first.click("Hint")
+  enter(second, 0, 3)
+  expect first.is_enabled("Undo") and first.is_visible(css(".hint"))
+  first.click("Undo")
+  expect ant_in(first, 0) == "5" and ant_in(second, 0) == "3"
+}
+
 // A tab isn't told of saves while the browser has it frozen.
 test "a tab that missed another's save doesn't erase that tab's marks" {
   (button, ants) = each(("Enter 2", "2 6"), ("Undo", "5 6"), ("Redo", "5 6"), ("Fill it in", "5 6"))
