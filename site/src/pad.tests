@@ -55,6 +55,7 @@ type Move =
   | undo
   | redo
   | reload
+  | write_in_other_tab(nest: Int, chamber: Chamber, drops: Drops)
 
 data PlainSheet {
   numbers: List<Drops?> = [none, none],
@@ -66,7 +67,7 @@ fn PlainSheet.notes_in(self, chamber: Int) -> List<Text> {
   amounts.filter(drops => @notes.has((chamber, drops))).map(drops => "{drops}")
 }
 
-// Every version since the page was loaded, and which of them is showing.
+// Every version of the first nest that Undo and Redo can reach, and which of them is showing.
 data PlainGame { versions: List<PlainSheet> = [PlainSheet {}], now: Int = 0 }
 
 // Makes the move both on the page and in the model.
@@ -118,6 +119,14 @@ fn PlainGame.play(edit self, tab: BrowserTab, move: Move) {
       tab.reload()
       self = PlainGame { versions: [sheet] }
     }
+    :write_in_other_tab(nest, chamber, drops) => {
+      other = open_tab("/?nest={nest}")
+      enter(other, chamber, drops)
+      other.close()
+      if nest != 1 or sheet.numbers[chamber] == drops { return }
+      sheet.numbers[chamber] = drops
+      self = PlainGame { versions: [sheet] }
+    }
   }
 
   if sheet != @versions[@now] {
@@ -145,7 +154,7 @@ fn PlainGame.compare(self, tab: BrowserTab) {
 }
 
 fn any_move(edit rng: Rng) -> Move {
-  match rng.below(16) {
+  match rng.below(18) {
     0..=1 => :write(rng.below(2), 1 + rng.below(6))
     2..=4 => :pencil(rng.below(2), 1 + rng.below(6))
     5..=6 => :erase(rng.below(2))
@@ -153,16 +162,17 @@ fn any_move(edit rng: Rng) -> Move {
     11..=12 => :undo
     13 => :redo
     14 => :restart
-    else => :reload
+    15 => :reload
+    else => :write_in_other_tab(1 + rng.below(3), rng.below(2), 1 + rng.below(6))
   }
 }
 
 // A few long games cost far less than the 200 that generated parameters would ask for.
-test "marks, strikes, undo and reloading agree with a plain model" {
+test "marks, strikes, undo, reloading and other tabs agree with a plain model" {
   set_time_limit(120s)
   var rng = random.new(each(1..=4)), model = PlainGame {}
   tab = open_tab("/")
-  for _ in 0..50 {
+  for _ in 0..60 {
     model.play(tab, any_move(edit rng))
     model.compare(tab)
   }
