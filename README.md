@@ -24,7 +24,7 @@ Where the brief is silent, these were decided.
 - Only numbers turn a clue green or red. A combination that's struck out by hand stays in the list with a line through it, and affects nothing else.
 - A number hides its chamber's notes until it's erased. A note made in a filled chamber takes the number out.
 - Each nest's marks are saved in the browser, and a nest stays counted as solved if it's cleared. `?nest=40` links to a nest, so a nest never changes its number.
-- Undo goes back only as far as the last reload, change of nest, or move in another tab.
+- Undo goes back up to a thousand moves, but not past a reload, a change of nest, or another tab's move in the same nest.
 - A move starts from the newest save, so it keeps what another tab has written. Browsers have no lock on saves, so of two moves within a few milliseconds, one may be lost.
 
 ## What's proved
@@ -55,7 +55,7 @@ Each nest goes through the solver as it's opened, and one that doesn't come out 
 - Choosing which reason to give for a broken clue.
 - On the screen, each clue points at the chambers that it counts. That's measured in Chromium, in two nests that each have all six directions.
 - The page shows each clue's whole list, its color and its reach. That's read back for every clue of one large nest.
-- Numbers, notes, strikes, undo, restarting and reloading, which are compared with a plain model over four long games.
+- Numbers, notes, strikes, undo, restarting, reloading and other tabs' moves, which are compared with a plain model over four long games.
 - All else that the page draws and does, including the wording, the ants' sizes, the keys, the browser's storage, two tabs at once and a phone's screen.
 
 ## The code

@@ -9,9 +9,7 @@ import ./nest { Clue }
 import ./progress { Progress }
 import ./sheet { Sheet, Strike }
 
-// Undo would erase another tab's work, so the history goes when one saves.
-live saved =
-  storage.slot("honeypot-tunnels", Progress {}, on.outside_change: drop_history_and_hint())
+live saved = storage.slot("honeypot-tunnels", Progress {}, on.outside_change: hear_outside_save())
 
 pub live progress = @saved.value
 
@@ -32,6 +30,9 @@ pub var traced: Size? = none
 // A hint is about the selected chamber and the present marks, so it goes when either changes.
 pub var hint: Hint? = none
 
+// The sheet that the history and the hint belong to.
+var known_sheet = @sheet
+
 fn linked_number() -> NestNumber? { NestNumber.of(try router.query("nest")?.to_int()) }
 
 pub fn open(chosen: NestNumber) {
@@ -43,9 +44,15 @@ pub fn open(chosen: NestNumber) {
   drop_history_and_hint()
 }
 
+// Undo would erase another tab's work, so the history goes when one changes this nest.
+fn hear_outside_save() {
+  if @sheet != @known_sheet { drop_history_and_hint() }
+}
+
 fn drop_history_and_hint() {
   @history.clear()
   @hint = none
+  @known_sheet = @sheet
 }
 
 pub fn select(chamber: Size) {
@@ -135,6 +142,7 @@ fn catch_up() { @saved.read_again() }
 
 fn save(changed: Sheet) {
   @hint = none
+  @known_sheet = changed
   (played_number, played_nest) = (@number, @nest)
   @saved.change(it => it.keep(played_number, played_nest, changed))
 }
