@@ -46,6 +46,14 @@ test "a held digit doesn't make its note flicker" {
   expect notes_in(tab, 0) == "3"
 }
 
+test "a held Backspace takes out the number, and leaves the notes under it" {
+  tab = open_tab("/")
+  for key in ["shift+1", "shift+3", "3"] { tab.press(key) }
+  tab.key_down("backspace")
+  tab.key_repeat("backspace")
+  expect ant_in(tab, 0) == "" and notes_in(tab, 0) == "13"
+}
+
 test "Enter lights each of a chamber's tunnels in turn" {
   tab = open_tab("/")
   tab.press("right")
