@@ -1,4 +1,4 @@
-import test_tabs { css, open_tab }
+import test_tabs { BrowserTab, css, open_tab }
 import ./helpers { ant_in, notes_in, selection }
 
 with test_tabs
@@ -52,6 +52,33 @@ test "a held Backspace takes out the number, and leaves the notes under it" {
   tab.key_down("backspace")
   tab.key_repeat("backspace")
   expect ant_in(tab, 0) == "" and notes_in(tab, 0) == "13"
+}
+
+// Leaves something for each key to do more than once.
+fn game_under_way(browser: Str) -> BrowserTab {
+  tab = open_tab("/?nest=8", browser: browser)
+  for key in ["down", "down", "shift+1", "2", "3", "4", "5", "ctrl+z", "ctrl+z"] { tab.press(key) }
+  tab
+}
+
+fn appearance(tab: BrowserTab) -> (Text, Text) {
+  (tab.name_of(css(".chamber.selected")), tab.screen())
+}
+
+test "holding a key is the same as pressing it once, unless it moves, undoes or redoes" {
+  set_time_limit(120s)
+  chord = each(
+    (commands + unlisted).map(it => it.keys.replace("mod", "control"))
+      + ["enter", "space", "shift+2"]
+  )
+  parts = chord.split('+').list()
+  key = parts[parts.size - 1]
+  (held, pressed) = (game_under_way("held"), game_under_way("pressed"))
+  for part in parts { held.key_down(part) }
+  held.key_repeat(key)
+  pressed.press(chord)
+  if key is "left" | "right" | "up" | "down" | "z" | "y" { pressed.press(chord) }
+  expect appearance(held) == appearance(pressed)
 }
 
 test "Enter lights each of a chamber's tunnels in turn" {
