@@ -28,17 +28,19 @@ var listener = shortcuts.Listener()
 
 pub fn press(event: KeyEvent) {
   if @listener.press(event, commands + unlisted) is some(action) {
-    run(action)
+    if not event.repeat or repeats_while_held(action) { run(action) }
   } else if not (event.ctrl or event.meta or event.alt or event.repeat) {
     press_digit(event)
   }
 }
 
+fn repeats_while_held(action: Action) -> Bool { action is :move(_) | :undo | :redo }
+
 // Enter and Space press a part of the drawing as they would a button, and don't scroll the page.
 pub fn takes_as_press(event: KeyEvent) -> Bool {
   is_press = event.key == "Enter" or event.key == " "
   if is_press { event.prevent_default() }
-  is_press
+  is_press and not event.repeat
 }
 
 // The character is tried before the key, since some keyboards need Shift to type any digit.

@@ -69,7 +69,7 @@ test "holding a key is the same as pressing it once, unless it moves, undoes or 
   set_time_limit(120s)
   chord = each(
     (commands + unlisted).map(it => it.keys.replace("mod", "control"))
-      + ["enter", "space", "shift+2"]
+      + ["enter", "space", "shift+@"]
   )
   parts = chord.split('+').list()
   key = parts[parts.size - 1]
