@@ -95,3 +95,9 @@ test "Enter on a clue lights that clue's tunnel" {
   tab.press_in("Clue 5 west", "enter")
   expect tab.texts(css(".traced .trace")) == ["5"] and selection(tab) == "chamber-6"
 }
+
+test "H takes the focus to the chamber that its hint is about" {
+  tab = open_tab("/")
+  for key in ["right", "h"] { tab.press(key) }
+  expect selection(tab) == "chamber-6" and tab.is_focused(css("#chamber-6"))
+}
