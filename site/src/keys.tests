@@ -54,6 +54,10 @@ test "a held Backspace takes out the number, and leaves the notes under it" {
   expect ant_in(tab, 0) == "" and notes_in(tab, 0) == "13"
 }
 
+fn every_chord() -> List<Text> {
+  (commands + unlisted).map(it => it.keys.replace("mod", "control")) + ["enter", "space", "shift+@"]
+}
+
 // Leaves something for each key to do more than once.
 fn game_under_way(browser: Str) -> BrowserTab {
   tab = open_tab("/?nest=8", browser: browser)
@@ -67,10 +71,7 @@ fn appearance(tab: BrowserTab) -> (Text, Text) {
 
 test "holding a key is the same as pressing it once, unless it moves, undoes or redoes" {
   set_time_limit(120s)
-  chord = each(
-    (commands + unlisted).map(it => it.keys.replace("mod", "control"))
-      + ["enter", "space", "shift+@"]
-  )
+  chord = each(every_chord())
   parts = chord.split('+').list()
   key = parts[parts.size - 1]
   (held, pressed) = (game_under_way("held"), game_under_way("pressed"))
@@ -100,4 +101,13 @@ test "H takes the focus to the chamber that its hint is about" {
   tab = open_tab("/")
   for key in ["right", "h"] { tab.press(key) }
   expect selection(tab) == "chamber-6" and tab.is_focused(css("#chamber-6"))
+}
+
+test "any key that moves the selection takes the focus along" {
+  set_time_limit(120s)
+  tab = open_tab("/")
+  tab.click(css(each("#chamber-3", "#clue-1")))
+  before = selection(tab)
+  tab.press(each(every_chord()))
+  expect selection(tab) == before or tab.is_focused(css(".chamber.selected"))
 }
