@@ -56,14 +56,13 @@ fn read_drops(text: Str) -> Drops? { Drops.of(try text.to_int()) }
 
 fn run(action: Action) {
   match action {
-    :move(arrow) => {
-      game.select(moved(game.nest.chambers, game.selected, arrow))
-      Window.focus("chamber-{game.selected}")
-    }
+    :move(arrow) => game.select(moved(game.nest.chambers, game.selected, arrow))
     :notes => game.toggle_noting()
     :erase => game.erase()
     :undo => game.undo()
     :redo => game.redo()
     :hint => game.ask_for_hint()
   }
+
+  if action is :move(_) | :hint { Window.focus("chamber-{game.selected}") }
 }
