@@ -74,6 +74,8 @@ pub fn Sheet.combinations_for(self, clue: Clue) -> List<DropSet> {
     result.has(set) == has_a_filling(set, clue.total, clue.along(@options()))
   }
 
+  claim every i, set in result { not result[..i].has(set) }
+
   proof the_list_is_exact(clue.total, clue.along(@options()))
   combinations(clue.total, clue.along(@options()))
 }

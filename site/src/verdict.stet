@@ -42,6 +42,9 @@ pub fn judge(total: Int, numbers: [Drops?]) -> Verdict {
     }
   }
 
+  // The sum that's given is exactly that of the ants as far as the first six or the first gap.
+  claim if result is :broken(:adds_up_to(sum)) { sum == surely_counted(numbers).sum() }
+
   stretch = surely_counted(numbers)
   is_whole = stretch.size == numbers.size or stretch.last() == full
   prove every ants: List<Drops> {

@@ -17,6 +17,7 @@ test "a repeat after a gap is no fault while the gap could be a six" {
 test "a wrong total is reported as the clue counts it" {
   expect judge(9, [1, 6, 2]) == :broken(:adds_up_to(7))
   expect judge(8, [4, 5, none]) == :broken(:adds_up_to(9))
+  expect judge(8, [4, 5, 3]) == :broken(:adds_up_to(12))
 }
 
 expect furthest_reach([none, 6, 1, 6]) == 2
