@@ -32,6 +32,11 @@ spec fn Deduction.is_justified(self, nest: Nest, chamber: Size, options: [DropSe
     and every clue in @reasons { nest.clues.has(clue) and clue.chambers.has(chamber) }
 }
 
+// Whether the step settles its chamber, or rules out an amount that the marks there still allow.
+spec fn Deduction.improves_on(self, allowed: DropSet) -> Bool {
+  @left.sole() is not none or any drops: Drops { allowed.has(drops) and not @left.has(drops) }
+}
+
 // A mistake comes first, since anything that's worked out from it could be wrong too.
 pub fn find_hint(puzzle: Puzzle, sheet: Sheet) -> Hint? {
   require sheet.marks.size == puzzle.answer.size
@@ -58,6 +63,10 @@ pub fn find_hint(puzzle: Puzzle, sheet: Sheet) -> Hint? {
     sheet.marks[hint.chamber].number is none and step.left.has(puzzle.answer[hint.chamber])
   }
 
+  claim if result is some(hint) and hint.advice is :deduce(step) {
+    step.improves_on(sheet.marks[hint.chamber].options())
+  }
+
   if find_mistake(puzzle.answer, sheet) is some(mistake) { return mistake }
   easiest_step(puzzle.nest, sheet)
 }
@@ -79,6 +88,7 @@ fn easiest_step(nest: Nest, sheet: Sheet) -> Hint? {
   claim if result is some(hint) and hint.advice is :deduce(step) {
     step.is_justified(nest, hint.chamber, sheet.options())
       and sheet.marks[hint.chamber].number is none
+      and step.improves_on(sheet.marks[hint.chamber].options())
   }
 
   options = sheet.options()
@@ -86,7 +96,9 @@ fn easiest_step(nest: Nest, sheet: Sheet) -> Hint? {
   var steps = List<(Size, Deduction)>()
   for chamber, mark in sheet.marks {
     invariant every found in steps {
-      found.1.is_justified(nest, found.0, options) and sheet.marks[found.0].number is none
+      found.1.is_justified(nest, found.0, options)
+        and sheet.marks[found.0].number is none
+        and found.1.improves_on(options[found.0])
     }
 
     if mark.number is not none { continue }
