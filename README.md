@@ -21,11 +21,13 @@ Where the brief is silent, these were decided.
 
 - The player's marks include their notes, so a chamber with notes is taken to hold one of them. Only the marks in a clue's own tunnel affect its list.
 - A tunnel with no six is counted to its end. A line of chambers with no clue has no rule, and may have repeats. A tunnel may have a clue at each end.
-- Only numbers turn a clue green or red. A combination that's struck out by hand stays in the list with a line through it, and affects nothing else.
+- Only numbers turn a clue green or red. A combination that's struck out by hand stays in the list with a line through it, and affects nothing else, so a hint won't point out a wrong strike.
 - A number hides its chamber's notes until it's erased. A note made in a filled chamber takes the number out.
 - Each nest's marks are saved in the browser, and a nest stays counted as solved if it's cleared. `?nest=40` links to a nest, so a nest never changes its number.
 - Undo goes back up to a thousand moves, but not past a reload, a change of nest, or another tab's move in the same nest.
 - A move starts from the newest save, so it keeps what another tab has written. Browsers have no lock on saves, so of two moves within a few milliseconds, one may be lost.
+- If the browser is killed, about the last minute's moves may be lost. A save that can't be read is set aside, and every nest starts blank.
+- Shift makes a note only on the top row's digits, and not on a keyboard that needs Shift to type them, as a French one does. **N** switches to notes on those too.
 
 ## What's proved
 
@@ -34,11 +36,11 @@ These hold for every input on which the function returns. They all stop short of
 - A clue's tunnel is the straight, unbroken run of chambers from its mouth, and ends only at solid earth (nest.stet). Each direction's angle agrees with the way that it steps across the grid (hex.stet).
 - The test of whether a tunnel meets its clue follows rules 1 and 2, and nothing behind a six can change its answer (tunnel.stet).
 - Rule 3, both ways: a combination is in the list, once, exactly when some way of filling the tunnel gives it, meets the clue, and agrees with the player's numbers and notes. The tunnel can be of any length (combinations.stet, sheet.stet).
-- A clue is judged met exactly when every way of filling its empty chambers meets it, and broken exactly when none does. If the reason given is a repeat or a wrong sum, that's true of the ants that it counts (verdict.stet).
+- A clue is judged met exactly when every way of filling its empty chambers meets it, and broken exactly when none does. If the reason given is a repeat, that's true of the ants that it counts. If it's a wrong sum, that's their sum as far as the first empty chamber (verdict.stet).
 - A sheet is solved exactly when every chamber has a number and every clue is met (sheet.stet).
 - If the solver gives an answer, that answer meets every clue and no other does (solver.stet).
-- A hint points out a mistake exactly when some mark rules out the answer, and the mark that it points to is such a one (hints.stet).
-- Any other hint is about a chamber with no number, and keeps its true one. The clues that it names cross that chamber, and with the player's marks they leave exactly the numbers that it says. Taking it marks those numbers, and changes no other chamber (hints.stet).
+- A hint points out a mistake exactly when some chamber's number or notes rule out the answer, and it points to such a chamber (hints.stet).
+- Any other hint is about a chamber with no number, and keeps its true one. It settles that chamber, or rules out something that the notes still allow. The clues that it names cross that chamber, and with the player's marks they leave exactly the numbers that it says. Taking it marks those numbers, and changes no other chamber (hints.stet).
 - Making a note leaves the chamber's other notes alone, and erasing a number leaves them all. Striking out a combination changes no mark, and no other strike (sheet.stet).
 - Recording one nest's marks leaves the other nests' marks alone. It counts that nest as solved if the marks solve it, counts no other, and forgets none. The next nest that's offered is another unsolved one, as long as there is one (progress.stet).
 
@@ -51,7 +53,7 @@ Each nest goes through the solver as it's opened, and one that doesn't come out 
 - Each of the hundred numbers leads to the nest that was published under it, with its chambers and clues in the order that saves rely on. A save from the first release still means what it did.
 - Reading a nest from its text, and that no two of a nest's chambers and clues share a place.
 - All hundred nests can be solved without a guess, and by following hints alone.
-- Choosing which hint to give, that it names no clue that it could do without, and taking a mistake out.
+- That there's a hint whenever a nest is unfinished, choosing which to give, that it names no clue that it could do without, and taking a mistake out.
 - Choosing which reason to give for a broken clue.
 - On the screen, each clue points at the chambers that it counts. That's measured in Chromium, in two nests that each have all six directions.
 - The page shows each clue's whole list, its color and its reach. That's read back for every clue of one large nest.
