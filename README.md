@@ -16,17 +16,33 @@ The page is written in Stet, whose pages are experimental. It has only been trie
 1. A clue includes the first six that it meets, and nothing beyond her.
 2. No number repeats within the counted stretch.
 3. The combination list drops an entry only when the clue or the player's marks rule it out.
+4. While the player's own numbers, notes and strikes are right, nothing that the page does to their notes rules out a chamber's true number.
+5. Pencilling leaves every number that fits and no other, and one Undo puts back exactly what was there.
+6. Existing saves open with all their marks.
+
+A clue *allows* a number in a chamber if some filling of its tunnel puts the number there, meets the clue, agrees with that tunnel's numbers and notes, and uses no combination that's struck out from that clue. A number *fits* if every clue that crosses the chamber allows it. Each clue is judged alone.
+
+- **Pencil in** (P) sets the selected chamber's notes to the numbers that fit, so notes that are there can only shrink. It leaves a chamber with a number alone.
+- **Pencil all** (A) does that for each chamber with neither a number nor notes, judging them all by the marks from before the press.
+- Neither writes a number. Their notes are ordinary notes, and each press is one move. A press that changes nothing is no move, and the page says why.
+- If nothing fits a chamber that the press would write in, it writes nothing anywhere. The page selects the first such chamber in reading order, and says that some mark or strike must be wrong.
+- **Show what fits** dims the pad's numbers that don't fit the selected chamber, disregarding its own number and notes. They can still be written. The switch starts off, is remembered across nests, tabs and reloads, and is no move.
+- When no number or note is wrong, Hint points out a struck combination that the answer uses, opens its clue's list, and offers to restore it. Other hints disregard strikes.
+- A hint lights every clue that it names, with its tunnel. The selected chamber's other tunnels are tinted more softly.
 
 Where the brief is silent, these were decided.
 
-- The player's marks include their notes, so a chamber with notes is taken to hold one of them. Only the marks in a clue's own tunnel affect its list.
+- The player's marks include their notes, so a chamber with notes is taken to hold one of them, and its first note narrows the lists at once. Only the marks in a clue's own tunnel affect its list.
 - A tunnel with no six is counted to its end. A line of chambers with no clue has no rule, and may have repeats. A tunnel may have a clue at each end.
-- Only numbers turn a clue green or red. A combination that's struck out by hand stays in the list with a line through it, and affects nothing else, so a hint won't point out a wrong strike.
+- Only numbers turn a clue green or red. A combination that's struck out by hand stays in the list with a line through it. A strike drops nothing from any list.
+- A tunnel is lit or tinted only as far as its first six. While its first chamber is empty, its line says where that six is, unless she's last and so plugs nothing.
+- Each note keeps its own place in a chamber, so notes are as large as lets all six fit, however few there are.
 - A number hides its chamber's notes until it's erased. A note made in a filled chamber takes the number out.
-- Each nest's marks are saved in the browser, and a nest stays counted as solved if it's cleared. `?nest=40` links to a nest, so a nest never changes its number.
+- Each nest's marks are saved in the browser, and a nest stays counted as solved if it's cleared. `?nest=40` links to a nest, so a nest never changes its number. The bare address opens, and reloads into, the nest that any tab last wrote in.
 - Undo goes back up to a thousand moves, but not past a reload, a change of nest, or another tab's move in the same nest.
-- A move starts from the newest save, so it keeps what another tab has written. Browsers have no lock on saves, so of two moves within a few milliseconds, one may be lost.
-- If the browser is killed, about the last minute's moves may be lost. A save that can't be read is set aside, and every nest starts blank.
+- A move starts from the newest save, so it keeps what another tab has written. Browsers have no lock on saves, so of two moves within a few milliseconds, one may be lost, even if they're in different nests.
+- If the browser is killed, about the last minute's moves may be lost.
+- A save that can't be read is set aside, and every nest starts blank, with no message. The page can't restore it.
 - Shift makes a note only on the top row's digits, and not on a keyboard that needs Shift to type them, as a French one does. **N** switches to notes on those too.
 
 ## What's proved
