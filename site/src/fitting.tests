@@ -1,0 +1,93 @@
+import random
+import ./catalog { Puzzle, load }
+import ./sheet { Mark }
+
+test "a chamber behind a six is free of that clue, unless the clue is broken" {
+  (second, fitting) = each((6, "1234"), (5, "1"), (4, ""))
+  var sheet = Sheet.blank(7)
+  sheet.marks[1].number = 4
+  sheet.marks[3].number = second
+  expect what_fits(load(1).nest, sheet, 5).list().map(drops => "{drops}").join("") == fitting
+}
+
+test "a strike counts only for its own clue" {
+  // Clue 2 is the 9 east, which crosses chamber 0. Clue 3 is another 9, which doesn't.
+  nest = load(1).nest
+  var sheet = Sheet.blank(7)
+  sheet.toggle_strike(Strike { clue: 3, set: DropSet.of([3, 6]) })
+  expect what_fits(nest, sheet, 0).list() == [3, 4, 5]
+  sheet.toggle_strike(Strike { clue: 2, set: DropSet.of([3, 6]) })
+  expect what_fits(nest, sheet, 0).list() == [4, 5]
+}
+
+// The rule as it's worded, which tries every filling and shares no code with the page.
+fn plainly_fitting(nest: Nest, sheet: Sheet, chamber: Size) -> List<Drops> {
+  var left = copy amounts
+  for clue in nest.clues {
+    depth = clue.chambers.find(chamber) else continue
+    var fillings: List<List<Drops>> = [[]]
+    for crossed in clue.chambers {
+      choices = choices_of(sheet.marks[crossed])
+      fillings = fillings.flat_map(start => choices.map(drops => start + [drops]))
+    }
+
+    fillings.retain(ants => is_plainly_allowed(ants, clue, sheet.strikes))
+    left.retain(drops => fillings.any(ants => ants[depth] == drops))
+  }
+
+  left
+}
+
+fn choices_of(mark: Mark) -> List<Drops> {
+  if mark.number is some(number) { return [number] }
+  if mark.notes.is_empty() { amounts } else { mark.notes.list() }
+}
+
+fn is_plainly_allowed(ants: [Drops], clue: Clue, strikes: [Strike]) -> Bool {
+  var seen = List<Drops>()
+  for drops in ants {
+    if seen.has(drops) { return false }
+    seen.push(drops)
+    if drops == 6 { break }
+  }
+
+  seen.sum() == clue.total
+    and not strikes.any(strike => strike.clue == clue.id and strike.set.list() == seen.sorted())
+}
+
+// Most of the marks are right, since nothing fits among marks that are all drawn at random.
+fn scribbled(puzzle: Puzzle, seed: Int) -> Sheet {
+  var rng = random.new(seed), sheet = Sheet.blank(puzzle.answer.size)
+  for clue in puzzle.nest.clues {
+    for set in sheet.combinations_for(clue) {
+      if rng.below(8) == 0 { sheet.toggle_strike(Strike { clue: clue.id, set }) }
+    }
+  }
+
+  for chamber, right in puzzle.answer {
+    guess: Drops = 1 + rng.below(6)
+    sheet.marks[chamber] = match rng.below(20) {
+      0 => Mark { number: guess }
+      1 => Mark { notes: DropSet.only(guess) }
+      2..=6 => Mark { number: right, notes: DropSet.only(guess) }
+      7..=11 => Mark { notes: DropSet.of([right, guess]) }
+      else => Mark {}
+    }
+  }
+
+  sheet
+}
+
+test "what fits is exactly what trying every filling finds" {
+  set_time_limit(120s)
+  number = each(1..=30)
+  puzzle = load(number)
+  (nest, sheet) = (puzzle.nest, scribbled(puzzle, number))
+  for chamber in 0..sheet.marks.size {
+    expect what_fits(nest, sheet, chamber).list() == plainly_fitting(nest, sheet, chamber)
+
+    var erased = copy sheet
+    erased.marks[chamber] = Mark {}
+    expect what_would_fit(nest, sheet, chamber).list() == plainly_fitting(nest, erased, chamber)
+  }
+}
