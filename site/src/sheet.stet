@@ -23,6 +23,8 @@ pub fn Mark.options(self) -> DropSet {
   if @notes.is_empty() { DropSet.anything() } else { @notes }
 }
 
+pub fn Mark.is_blank(self) -> Bool { @number is none and @notes.is_empty() }
+
 // Noting an amount in a filled chamber takes its number out, so that the note can be seen.
 pub fn Mark.toggle_note(edit self, drops: Drops) {
   claim @number is none
