@@ -12,6 +12,7 @@ import ./help { Help }
 import ./hint_card { HintCard }
 import ./keys
 import ./pad { Pad }
+import ./pencil_tools { PencilTools, RefusalCard }
 import ./picker { Picker }
 import ./scenery { Scenery }
 
@@ -38,9 +39,11 @@ view Page() {
       </div>
       <div class="panel">
         <Pad/>
+        <PencilTools/>
         <div role="status">
           if game.is_solved { <Finish/> }
           if game.hint is some(hint) { <HintCard advice={hint.advice}/> }
+          if game.refusal is some(refusal) { <RefusalCard refusal={refusal}/> }
         </div>
         <ClueList key={game.number}/>
       </div>

@@ -6,6 +6,7 @@ import ./catalog { NestNumber, load }
 import ./drops { Drops }
 import ./hints { Hint, find_hint }
 import ./nest { Clue }
+import ./pencil { Refusal }
 import ./progress { Progress }
 import ./sheet { Sheet, Strike }
 
@@ -30,7 +31,10 @@ pub var traced: Size? = none
 // A hint is about the selected chamber and the present marks, so it goes when either changes.
 pub var hint: Hint? = none
 
-// The sheet that the history and the hint belong to.
+// Why the last pencil press changed nothing. It goes when a hint would, and each replaces the other.
+pub var refusal: Refusal? = none
+
+// The sheet that the history and the messages belong to.
 var known_sheet = @sheet
 
 fn linked_number() -> NestNumber? { NestNumber.of(try router.query("nest")?.to_int()) }
@@ -41,22 +45,27 @@ pub fn open(chosen: NestNumber) {
   @number = chosen
   @selected = 0
   @traced = none
-  drop_history_and_hint()
+  drop_history_and_messages()
 }
 
 // Undo would erase another tab's work, so the history goes when one changes this nest.
 fn hear_outside_save() {
-  if @sheet != @known_sheet { drop_history_and_hint() }
+  if @sheet != @known_sheet { drop_history_and_messages() }
 }
 
-fn drop_history_and_hint() {
+fn drop_history_and_messages() {
   @history.clear()
-  @hint = none
+  drop_messages()
   @known_sheet = @sheet
 }
 
+fn drop_messages() {
+  @hint = none
+  @refusal = none
+}
+
 pub fn select(chamber: Size) {
-  if chamber != @selected { @hint = none }
+  if chamber != @selected { drop_messages() }
   @selected = chamber
   if @traced is some(id) and not @nest.clues[id].chambers.has(chamber) { @traced = none }
 }
@@ -104,10 +113,29 @@ pub fn toggle_strike(strike: Strike) { change(it => it.toggle_strike(strike)) }
 
 pub fn clear() { change(it => it = Sheet.blank(it.marks.size)) }
 
+pub fn pencil_in() {
+  (played_nest, chamber) = (@nest, @selected)
+  press_pencil(it => pencil.pencil_in(played_nest, edit it, chamber))
+}
+
+pub fn pencil_all() {
+  played_nest = @nest
+  press_pencil(it => pencil.pencil_all(played_nest, edit it))
+}
+
+fn press_pencil(press: fn(edit Sheet) -> Refusal?) {
+  var outcome: Refusal? = none
+  change(it => outcome = press(edit it))
+  if outcome is some(:nothing_fits(chamber)) { select(chamber) }
+  drop_messages()
+  @refusal = outcome
+}
+
 pub fn ask_for_hint() {
   found = find_hint(@puzzle, @sheet) else return
   select(found.chamber)
   @traced = if found.advice is :deduce(step) { step.reasons.first()?.id } else { none }
+  drop_messages()
   @hint = found
 }
 
@@ -141,7 +169,7 @@ fn change(make_change: fn(edit Sheet)) {
 fn catch_up() { @saved.read_again() }
 
 fn save(changed: Sheet) {
-  @hint = none
+  drop_messages()
   @known_sheet = changed
   (played_number, played_nest) = (@number, @nest)
   @saved.change(it => it.keep(played_number, played_nest, changed))

@@ -29,6 +29,11 @@ pub fn notes_in(tab: BrowserTab, chamber: Int) -> Text {
   tab.texts(css("#chamber-{chamber} .note")).join("")
 }
 
+pub fn strike(tab: BrowserTab, clue: Str, combination: Str) {
+  tab.click("Clue {clue}")
+  tab.click(css(".traced .combination", text: combination))
+}
+
 pub fn selection(tab: BrowserTab) -> Text? { tab.attribute(css(".chamber.selected"), "id") }
 
 pub fn solve_first_nest(tab: BrowserTab) {

@@ -4,11 +4,13 @@ import ./cursor { Arrow, moved }
 import ./drops { Drops }
 import ./game
 
-pub type Action = move(Arrow) | notes | erase | undo | redo | hint
+pub type Action = move(Arrow) | notes | pencil_in | pencil_all | erase | undo | redo | hint
 
 // These are the ones that the help lists.
 pub const commands: List<Command<Action>> = [
   Command { id: Action.notes, label: "Switch between numbers and notes", keys: "n" },
+  Command { id: Action.pencil_in, label: "Pencil in", keys: "p" },
+  Command { id: Action.pencil_all, label: "Pencil all", keys: "a" },
   Command { id: Action.erase, label: "Erase", keys: "backspace" },
   Command { id: Action.hint, label: "Ask for a hint", keys: "h" },
   Command { id: Action.undo, label: "Undo", keys: "mod+z" },
@@ -58,11 +60,13 @@ fn run(action: Action) {
   match action {
     :move(arrow) => game.select(moved(game.nest.chambers, game.selected, arrow))
     :notes => game.toggle_noting()
+    :pencil_in => game.pencil_in()
+    :pencil_all => game.pencil_all()
     :erase => game.erase()
     :undo => game.undo()
     :redo => game.redo()
     :hint => game.ask_for_hint()
   }
 
-  if action is :move(_) | :hint { Window.focus("chamber-{game.selected}") }
+  if action is :move(_) | :hint | :pencil_all { Window.focus("chamber-{game.selected}") }
 }

@@ -1,0 +1,32 @@
+.pencil-tools {
+  display: flex;
+  flex-wrap: wrap;
+  gap: 0.375rem;
+  font-size: min(0.85rem, 3.4vw);
+}
+
+button {
+  flex: 1;
+  padding: 0 0.5rem;
+  border: 1px solid var(--wall);
+  background: var(--soil);
+  color: var(--pencil);
+  font-size: inherit;
+  white-space: nowrap;
+}
+
+button:hover {
+  border-color: var(--honey);
+}
+
+.refusal {
+  margin: 0;
+  padding: 0.5rem 0.9rem;
+  border: 1px solid var(--pencil);
+  border-radius: var(--radius);
+  background: #42290f;
+}
+
+.trouble {
+  border-color: var(--alarm);
+}

@@ -1,0 +1,124 @@
+import test_tabs { BrowserTab, css, open_tab }
+import ./helpers { ant_in, enter, note, notes_in, select, selection, strike }
+
+with test_tabs
+
+fn all_notes(tab: BrowserTab) -> List<Text> { List.filled_by(7, chamber => notes_in(tab, chamber)) }
+
+fn refusal_text(tab: BrowserTab) -> Text { tab.texts(css("[role=status] .refusal")).join("") }
+
+const first_notes: List<Text> = ["345", "45", "23456", "123456", "45", "1234", "4"]
+
+test "Pencil all is one move that's saved, and a second press is none" {
+  tab = open_tab("/")
+  tab.click("Pencil all")
+  expect all_notes(tab) == first_notes and tab.count(css(".chamber .ant")) == 0
+  expect refusal_text(tab) == ""
+  tab.click("Pencil all")
+  expect all_notes(tab) == first_notes
+  expect refusal_text(tab) == "Every chamber already has a number or notes."
+  tab.click("Undo")
+  expect tab.count(css(".note")) == 0 and tab.is_disabled("Undo")
+  tab.click("Redo")
+  expect all_notes(tab) == first_notes
+  tab.reload()
+  expect all_notes(tab) == first_notes
+}
+
+test "Pencil in shrinks one chamber's notes, and says so when they all fit" {
+  tab = open_tab("/")
+  tab.press("a")
+  select(tab, 3)
+  tab.press("p")
+  expect all_notes(tab) == ["345", "45", "23456", "16", "45", "1234", "4"]
+  tab.press("p")
+  expect refusal_text(tab) == "Every note in this chamber still fits."
+  tab.click("Undo")
+  expect all_notes(tab) == first_notes
+}
+
+test "Pencil in keeps a repeat that would be behind a six" {
+  (second, notes) = each((6, "1234"), (5, "1"))
+  tab = open_tab("/")
+  enter(tab, 1, 4)
+  enter(tab, 3, second)
+  select(tab, 5)
+  tab.click("Pencil in")
+  expect notes_in(tab, 5) == notes and ant_in(tab, 5) == ""
+}
+
+test "Pencil in leaves out what's struck" {
+  tab = open_tab("/")
+  strike(tab, "9 east", "3 6")
+  tab.click("Pencil in")
+  expect notes_in(tab, 0) == "45"
+  tab.click("Hint")
+  expect tab.is_visible("Fill it in")
+}
+
+test "Pencil in leaves a number alone, and the notes under it" {
+  tab = open_tab("/")
+  note(tab, 0, [1, 5])
+  enter(tab, 0, 5)
+  tab.click("Pencil in")
+  expect refusal_text(tab) == "This chamber has a number, so there's nothing to pencil in."
+  tab.click("Erase")
+  expect notes_in(tab, 0) == "15"
+}
+
+test "when nothing fits, Pencil all writes nothing, and selects that chamber" {
+  tab = open_tab("/")
+  enter(tab, 0, 3)
+  expect tab.count(css(".broken")) == 0
+  tab.press("a")
+  expect tab.count(css(".note")) == 0
+  expect selection(tab) == "chamber-1" and tab.is_focused(css("#chamber-1"))
+  expect refusal_text(tab) == "Nothing fits row 1, chamber 2, so some mark or strike must be wrong."
+  tab.click("Undo")
+  expect ant_in(tab, 0) == ""
+}
+
+test "when none of a chamber's notes fit, Pencil in keeps them" {
+  tab = open_tab("/")
+  note(tab, 6, [1, 2])
+  tab.click("Pencil in")
+  expect notes_in(tab, 6) == "12"
+  expect refusal_text(tab) == "Nothing fits row 3, chamber 2, so some mark or strike must be wrong."
+}
+
+test "a refusal goes once it could be out of date, or a hint is asked for" {
+  tab = open_tab("/")
+  enter(tab, 0, 5)
+  tab.click("Pencil in")
+  expect refusal_text(tab) != ""
+  match each(0..5) {
+    0 => select(tab, 1)
+    1 => tab.click("Erase")
+    2 => enter(open_tab("/"), 1, 4)
+    3 => tab.click("Hint")
+    else => {
+      tab.click(css("#nest-name"))
+      tab.click("Nest 2, untouched")
+    }
+  }
+
+  expect refusal_text(tab) == ""
+}
+
+test "pencilling goes by the newest save, even if this tab wasn't told of it" {
+  (tab, other) = (open_tab("/"), open_tab("/", browser: "other"))
+  enter(tab, 0, 4)
+  select(tab, 1)
+  enter(other, 0, 5)
+  tab.store(:local, "honeypot-tunnels", other.stored(:local, "honeypot-tunnels"), is_heard: false)
+  tab.click(each("Pencil in", "Pencil all"))
+  expect ant_in(tab, 0) == "5" and notes_in(tab, 1) == "4"
+}
+
+test "Pencil all begins the last nest in one press" {
+  tab = open_tab("/?nest=100")
+  tab.click("Pencil all")
+  expect tab.count(css(".chamber")) == 52 and tab.count(css(".note")) == 203
+  expect [0, 1, 2, 3].map(chamber => notes_in(tab, chamber)) == ["1234", "12345", "134", "1234"]
+  expect tab.is_visible("Row 4, chamber 4: notes 2")
+}
