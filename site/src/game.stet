@@ -14,6 +14,11 @@ live saved = storage.slot("honeypot-tunnels", Progress {}, on.outside_change: he
 
 pub live progress = @saved.value
 
+// The switch has its own slot, so that flipping it never rewrites the marks.
+live saved_switch = storage.slot("honeypot-tunnels-show-what-fits", false)
+
+pub live shows_what_fits = @saved_switch.value
+
 pub var number: NestNumber = linked_number() else @progress.last_played
 pub live puzzle = load(@number)
 pub live nest = @puzzle.nest
@@ -89,6 +94,8 @@ pub fn trace_next() {
 pub fn toggle_list() { @is_list_open = not @is_list_open }
 
 pub fn toggle_noting() { @is_noting = not @is_noting }
+
+pub fn show_what_fits(is_on: Bool) { @saved_switch.set(is_on) }
 
 pub fn write(drops: Drops) {
   if @is_noting { toggle_note(drops) } else { fill(drops) }

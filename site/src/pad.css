@@ -24,6 +24,11 @@
   max-height: 4.5rem;
 }
 
+.dimmed svg {
+  opacity: 0.4;
+  filter: grayscale(1);
+}
+
 .actions button {
   flex-direction: column;
   gap: 0.15rem;

@@ -2,7 +2,8 @@
 import icons { Icon }
 import widgets/dialog
 import ./ant { Ant }
-import ./drops { amounts }
+import ./drops { DropSet, amounts }
+import ./fitting { what_would_fit }
 import ./game
 
 action restart() {
@@ -15,10 +16,18 @@ action restart() {
 }
 
 pub view Pad() {
+  live undimmed = if game.shows_what_fits {
+    what_would_fit(game.nest, game.sheet, game.selected)
+  } else {
+    DropSet.anything()
+  }
+
   <div class="numbers" role="group" aria-label="Drops of nectar">
     for drops in amounts {
       verb = if game.is_noting { "Note" } else { "Enter" }
-      <button class="plain" aria-label="{verb} {drops}" on.click={game.write(drops)}>
+      is_dimmed = not @undimmed.has(drops)
+      warning = if is_dimmed { ", doesn't fit" } else { "" }
+      <button class="plain" class.dimmed={is_dimmed} aria-label="{verb} {drops}{warning}" on.click={game.write(drops)}>
         <svg viewBox="-42 -58 84 110" aria-hidden="true">
           if game.is_noting { <text y="12">"{drops}"</text> } else { <Ant drops={drops}/> }
         </svg>

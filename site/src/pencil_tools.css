@@ -19,6 +19,14 @@ button:hover {
   border-color: var(--honey);
 }
 
+label {
+  align-items: center;
+  gap: 0.4rem;
+  padding-left: 0.25rem;
+  font-size: inherit;
+  white-space: nowrap;
+}
+
 .refusal {
   margin: 0;
   padding: 0.5rem 0.9rem;

@@ -7,6 +7,15 @@ pub view PencilTools() {
   <div class="pencil-tools">
     <button on.click={game.pencil_in()}>"Pencil in"</button>
     <button on.click={game.pencil_all()}>"Pencil all"</button>
+    <label>
+      <input
+        type="checkbox"
+        role="switch"
+        checked={game.shows_what_fits}
+        on.change={game.show_what_fits(checked)}
+      />
+      "Show what fits"
+    </label>
   </div>
 }
 

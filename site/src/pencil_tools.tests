@@ -122,3 +122,48 @@ test "Pencil all begins the last nest in one press" {
   expect [0, 1, 2, 3].map(chamber => notes_in(tab, chamber)) == ["1234", "12345", "134", "1234"]
   expect tab.is_visible("Row 4, chamber 4: notes 2")
 }
+
+fn dimmed(tab: BrowserTab) -> Text { tab.texts(css(".numbers .dimmed")).join("") }
+
+test "Show what fits dims numbers, which can still be written" {
+  tab = open_tab("/")
+  enter(tab, 0, 5)
+  expect dimmed(tab) == "" and not tab.is_checked("Show what fits")
+  tab.click("Show what fits")
+  expect dimmed(tab) == "126"
+  select(tab, 1)
+  expect dimmed(tab) == "12356" and tab.is_visible("Enter 4")
+  tab.click("Enter 1, doesn't fit")
+  expect ant_in(tab, 1) == "1"
+  tab.reload()
+  expect tab.is_checked("Show what fits")
+}
+
+test "dimming counts strikes, and disregards the chamber's own notes" {
+  tab = open_tab("/")
+  strike(tab, "9 east", "3 6")
+  note(tab, 0, [1, 4])
+  tab.click("Show what fits")
+  expect dimmed(tab) == "1236"
+  tab.click("Notes")
+  tab.click("Note 3, doesn't fit")
+  expect notes_in(tab, 0) == "134"
+}
+
+test "the switch is no move, and holds for every nest" {
+  tab = open_tab("/")
+  enter(tab, 0, 5)
+  tab.click("Undo")
+  other = open_tab("/?nest=100")
+  tab.click("Show what fits")
+  expect tab.is_disabled("Undo") and tab.is_enabled("Redo") and dimmed(other) == "56"
+  other.click("Show what fits")
+  expect tab.is_enabled("Redo") and dimmed(tab) == "" and not tab.is_checked("Show what fits")
+}
+
+test "the keys still work while the switch has the focus" {
+  tab = open_tab("/")
+  tab.click("Show what fits")
+  for key in ["p", "5", "ctrl+z", "right", "4"] { tab.press(key) }
+  expect notes_in(tab, 0) == "345" and ant_in(tab, 1) == "4"
+}
