@@ -34,6 +34,11 @@ polygon {
 
 .crossing { --signpost-edge: var(--honey); }
 
+.board:not(.solved) .clue.traced {
+  --signpost-fill: var(--honey);
+  filter: drop-shadow(0 0 9px var(--honey));
+}
+
 .clue,
 .chamber {
   cursor: pointer;

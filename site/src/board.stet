@@ -14,14 +14,17 @@ const hexagon_points = "0,-40 35,-20 35,20 0,40 -35,20 -35,-20"
 
 fn reach_of(clue: Clue) -> Size { furthest_reach(clue.along(game.sheet.numbers())) }
 
-// How a chamber stands to the clue that's being traced.
+fn reaches(clue: Clue, chamber: Size) -> Bool {
+  clue.chambers.find(chamber) is some(depth) and depth < reach_of(clue)
+}
+
+// How a chamber stands to the clues that are being traced.
 type Lighting = unlit | in_reach | plugged
 
 fn lighting(chamber: Size) -> Lighting {
   if game.is_solved { return :unlit }
-  clue = game.nest.clues[game.traced else return :unlit]
-  depth = clue.chambers.find(chamber) else return :unlit
-  if depth < reach_of(clue) { :in_reach } else { :plugged }
+  if game.traced.any(clue => reaches(clue, chamber)) { return :in_reach }
+  if game.traced.any(clue => clue.chambers.has(chamber)) { :plugged } else { :unlit }
 }
 
 pub view Board() {
@@ -40,7 +43,7 @@ pub view Board() {
     <g class="hollows"><Diggings/></g>
     <g class="beams">
       for clue in game.nest.clues_through(game.selected) {
-        <g class.traced={game.traced == clue.id}><Passage clue={clue} length={reach_of(clue)}/></g>
+        <g class.traced={game.traced.has(clue)}><Passage clue={clue} length={reach_of(clue)}/></g>
       }
     </g>
     for chamber in 0..game.nest.chambers.size { <Chamber chamber={chamber}/> }
@@ -101,6 +104,7 @@ view Tag(clue: Clue) {
     id="clue-{clue.id}"
     class="clue"
     class.crossing={clue.chambers.has(game.selected)}
+    class.traced={game.traced.has(clue)}
     transform="translate({at.x} {at.y})"
     role="button"
     tabindex="-1"

@@ -32,7 +32,7 @@ view Entry(clue: Clue) {
   verdict = judge(clue.total, numbers)
   possible = game.sheet.combinations_for(clue)
   is_plugged = clue.chambers[furthest_reach(numbers)..].has(game.selected)
-  is_traced = game.traced == clue.id
+  is_traced = game.traced.has(clue)
 
   <li id="entry-{clue.id}" class="entry" class.traced={is_traced}>
     <button

@@ -30,8 +30,8 @@ pub var selected: Size = 0
 pub var is_noting = false
 pub var is_list_open = true
 
-// The id of the clue whose tunnel is lit. The selected chamber is always in that tunnel.
-pub var traced: Size? = none
+// The clues whose tunnels are lit. Only a hint lights several. They all cross the selected chamber.
+pub var traced: List<Clue> = []
 
 // A hint is about the selected chamber and the present marks, so it goes when either changes.
 pub var hint: Hint? = none
@@ -49,7 +49,7 @@ pub fn open(chosen: NestNumber) {
   if chosen == @number { return }
   @number = chosen
   @selected = 0
-  @traced = none
+  @traced = []
   drop_history_and_messages()
 }
 
@@ -72,23 +72,24 @@ fn drop_messages() {
 pub fn select(chamber: Size) {
   if chamber != @selected { drop_messages() }
   @selected = chamber
-  if @traced is some(id) and not @nest.clues[id].chambers.has(chamber) { @traced = none }
+  @traced.retain(clue => clue.chambers.has(chamber))
 }
 
 pub fn open_clue(clue: Clue) {
-  @traced = clue.id
+  @traced = [clue]
   @is_list_open = true
   if not clue.chambers.has(@selected) { select(clue.chambers[0]) }
 }
 
 pub fn toggle_trace(clue: Clue) {
-  if @traced == clue.id { @traced = none } else { open_clue(clue) }
+  if @traced.has(clue) { @traced.retain(other => other != clue) } else { open_clue(clue) }
 }
 
 // Steps through the clues that cross the selected chamber, and then lights none.
 pub fn trace_next() {
-  current = @traced else -1
-  @traced = @nest.clues_through(@selected).first_where(clue => clue.id > current)?.id
+  current = @traced.first()?.id else -1
+  next = @nest.clues_through(@selected).first_where(clue => clue.id > current)
+  @traced = if next is some(clue) { [clue] } else { [] }
 }
 
 pub fn toggle_list() { @is_list_open = not @is_list_open }
@@ -141,7 +142,7 @@ fn press_pencil(press: fn(edit Sheet) -> Refusal?) {
 pub fn ask_for_hint() {
   found = find_hint(@puzzle, @sheet) else return
   select(found.chamber)
-  @traced = if found.advice is :deduce(step) { step.reasons.first()?.id } else { none }
+  @traced = if found.advice is :deduce(step) { step.reasons } else { [] }
   drop_messages()
   @hint = found
 }

@@ -36,6 +36,11 @@ pub fn strike(tab: BrowserTab, clue: Str, combination: Str) {
 
 pub fn selection(tab: BrowserTab) -> Text? { tab.attribute(css(".chamber.selected"), "id") }
 
+// Returns the chambers of a nursery nest that are lit in that way.
+pub fn lit(tab: BrowserTab, lighting: Str) -> List<Int> {
+  [0, 1, 2, 3, 4, 5, 6].filter(chamber => tab.is_visible(css("#chamber-{chamber}.{lighting}")))
+}
+
 pub fn solve_first_nest(tab: BrowserTab) {
   for chamber, drops in [5, 4, 2, 6, 5, 1, 4] { enter(tab, chamber, drops) }
 }

@@ -1,5 +1,5 @@
 import test_tabs { BrowserTab, css, open_tab }
-import ./helpers { ant_in, enter, note, notes_in, select, selection, solve_first_nest }
+import ./helpers { ant_in, enter, lit, note, notes_in, select, selection, solve_first_nest }
 
 with test_tabs
 
@@ -24,16 +24,28 @@ test "a hint names each clue that it needs" {
     == "Together, the clues 9 southwest and 5 west leave only 4 for this chamber."
 }
 
-test "a hint that needs three clues names all three, and lights the first" {
+test "a hint that needs three clues names and lights all three" {
   // In the middle chamber, only the 11 rules out a 1, only the 10 a 2, and only the 7 a 5.
   tab = open_tab("/?nest=6")
   note(tab, 1, [2, 5])
   note(tab, 4, [1, 4])
   note(tab, 6, [1, 4])
   tab.click("Hint")
-  expect selection(tab) == "chamber-3" and tab.texts(css(".traced .trace")) == ["10"]
+  expect selection(tab) == "chamber-3" and tab.texts(css(".traced .trace")) == ["10", "11", "7"]
+  expect tab.texts(css(".clue.traced")) == ["10", "11", "7"]
+    and tab.count(css(".beams .traced")) == 3
   expect hint_text(tab)
     == "Together, the clues 10 east, 11 northeast and 7 northwest leave only 4 or 6 for this chamber."
+}
+
+test "a hint lights just the tunnels that it names, and each can be put out" {
+  // The 9 northeast and the 10 northwest cross the hint's chamber too.
+  tab = open_tab("/")
+  tab.click("Hint")
+  expect tab.texts(css(".clue.traced")) == ["9", "5"] and tab.is_visible(css("#clue-3.traced"))
+  expect lit(tab, "in_reach") == [4, 5, 6]
+  if each(true, false) { tab.click("Trace 5 west") } else { select(tab, 4) }
+  expect lit(tab, "in_reach") == [4, 6]
 }
 
 test "a hint names no clue when a single note has settled the chamber" {

@@ -1,5 +1,5 @@
 path {
-  fill: var(--sand);
+  fill: var(--signpost-fill, var(--sand));
   stroke: var(--signpost-edge, var(--hollow));
   stroke-width: 3;
   stroke-linejoin: round;
