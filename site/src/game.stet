@@ -140,9 +140,11 @@ fn press_pencil(press: fn(edit Sheet) -> Refusal?) {
 }
 
 pub fn ask_for_hint() {
+  if @is_solved { return }
   found = find_hint(@puzzle, @sheet) else return
   select(found.chamber)
   @traced = if found.advice is :deduce(step) { step.reasons } else { [] }
+  if found.advice is :wrong_strike(strike) { open_clue(@nest.clues[strike.clue]) }
   drop_messages()
   @hint = found
 }

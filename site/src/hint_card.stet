@@ -14,6 +14,10 @@ fn explanation(advice: Advice) -> Text {
   match advice {
     :wrong_number(drops) => "The {drops} in this chamber isn't right."
     :wrong_notes => "The notes in this chamber leave out its real number."
+    :wrong_strike(strike) => {
+      clue = wording.clue_name(game.nest.clues[strike.clue])
+      "You struck out {wording.joined(strike.set, " + ")} from {clue}, but the answer uses it."
+    }
     :deduce(step) => {
       left = wording.series(step.left.list().map(drops => "{drops}"), "or")
       "{grounds(step)} only {left} for this chamber."
@@ -34,6 +38,7 @@ fn offer(advice: Advice) -> Str {
   match advice {
     :wrong_number(_) => "Take it out"
     :wrong_notes => "Erase them"
+    :wrong_strike(_) => "Restore it"
     :deduce(step) => if step.left.count() == 1 { "Fill it in" } else { "Pencil them in" }
   }
 }

@@ -1,5 +1,5 @@
 import test_tabs { BrowserTab, css, open_tab }
-import ./helpers { ant_in, enter, lit, note, notes_in, select, selection, solve_first_nest }
+import ./helpers { ant_in, enter, lit, note, notes_in, select, selection, solve_first_nest, strike }
 
 with test_tabs
 
@@ -80,6 +80,43 @@ test "a hint points out a wrong number or wrong notes first" {
   expect notes_in(tab, 4) == ""
 }
 
+test "a hint points out a wrong strike once the notes that came of it are gone" {
+  tab = open_tab("/")
+  struck = css("#entry-2 .combination[aria-pressed=true]")
+  strike(tab, "9 east", "4 5")
+  expect tab.texts(struck) == ["4 5"] and tab.texts(css("#entry-2 .combination")) == ["3 6", "4 5"]
+  expect tab.count(css(".broken")) == 0
+  tab.click("Pencil in")
+  expect notes_in(tab, 0) == "3"
+  tab.click("Hint")
+  tab.click("Erase them")
+  tab.click("Hint")
+  expect hint_text(tab) == "You struck out 4 + 5 from 9 east, but the answer uses it."
+  tab.click("Restore it")
+  expect tab.count(struck) == 0
+  tab.click("Undo")
+  expect tab.texts(struck) == ["4 5"]
+}
+
+test "a hint about a strike shows its clue, even when the list was shut" {
+  tab = open_tab("/")
+  strike(tab, "10 southwest", "4 6")
+  select(tab, 0)
+  tab.click("Combinations")
+  tab.click("Hint")
+  expect tab.is_visible(css("#clue-1.traced")) and lit(tab, "in_reach") == [1, 3, 5]
+  expect tab.texts(css(".traced .combination[aria-pressed=true]")) == ["4 6"]
+}
+
+test "other hints disregard strikes" {
+  // Without 1 + 6 and 3 + 4, chamber 0 could only be a 5.
+  tab = open_tab("/")
+  for combination in ["1 6", "3 4"] { strike(tab, "7 southwest", combination) }
+  tab.click("Hint")
+  expect hint_text(tab)
+    == "Together, the clues 9 southwest and 5 west leave only 4 for this chamber."
+}
+
 test "a hint goes once its words could mean another chamber" {
   tab = open_tab("/")
   tab.click("Hint")
@@ -95,6 +132,7 @@ test "a hint goes once its words could mean another chamber" {
 
 test "a solved nest has no hint" {
   tab = open_tab("/")
+  if each(false, true) { strike(tab, "9 east", "4 5") }
   solve_first_nest(tab)
   tab.press("h")
   expect tab.is_disabled("Hint") and hint_text(tab) == ""

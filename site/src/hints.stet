@@ -1,15 +1,17 @@
 // Finds the next thing that a player could work out from their own marks.
 import ./catalog { Puzzle }
-import ./combinations { leaves_a_choice, obeys }
+import ./combinations { is_made_of, leaves_a_choice, obeys }
 import ./drops { DropSet, Drops }
+import ./fitting { strikes_are_right }
 import ./nest { Clue, Nest }
-import ./sheet { Sheet }
+import ./sheet { Sheet, Strike }
 import ./solver { could_hold, possible_at }
+import ./tunnel { counted }
 
 // The clues in `reasons` leave only the amounts in `left`.
 pub data Deduction { left: DropSet, reasons: List<Clue> }
 
-pub type Advice = wrong_number(Drops) | wrong_notes | deduce(Deduction)
+pub type Advice = wrong_number(Drops) | wrong_notes | wrong_strike(Strike) | deduce(Deduction)
 pub data Hint { chamber: Size, advice: Advice }
 
 // Whether this clue, read by itself, lets the chamber hold `drops`.
@@ -53,6 +55,17 @@ pub fn find_hint(puzzle: Puzzle, sheet: Sheet) -> Hint? {
     mark.number is none and not mark.options().has(puzzle.answer[hint.chamber])
   }
 
+  // A wrong strike comes next. It's one that the player made, and that the answer uses.
+  claim (result?.advice is some(:wrong_strike(_)))
+    == (obeys(puzzle.answer, sheet.options())
+      and not strikes_are_right(sheet.strikes, puzzle.answer, puzzle.nest))
+  claim if result is some(hint) and hint.advice is :wrong_strike(strike) {
+    clue = puzzle.nest.clues[strike.clue]
+    sheet.strikes.has(strike)
+      and is_made_of(counted(clue.along(puzzle.answer)), strike.set)
+      and clue.chambers.has(hint.chamber)
+  }
+
   // The clues that a hint names cross its chamber, and by themselves leave just what it says.
   claim if result is some(hint) and hint.advice is :deduce(step) {
     step.is_justified(puzzle.nest, hint.chamber, sheet.options())
@@ -68,6 +81,7 @@ pub fn find_hint(puzzle: Puzzle, sheet: Sheet) -> Hint? {
   }
 
   if find_mistake(puzzle.answer, sheet) is some(mistake) { return mistake }
+  if find_wrong_strike(puzzle, sheet) is some(mistake) { return mistake }
   easiest_step(puzzle.nest, sheet)
 }
 
@@ -77,6 +91,17 @@ fn find_mistake(answer: [Drops], sheet: Sheet) -> Hint? {
     return Hint {
       chamber,
       advice: if mark.number is some(drops) { :wrong_number(drops) } else { :wrong_notes },
+    }
+  }
+
+  none
+}
+
+fn find_wrong_strike(puzzle: Puzzle, sheet: Sheet) -> Hint? {
+  for clue in puzzle.nest.clues {
+    strike = Strike { clue: clue.id, set: DropSet.of(counted(clue.along(puzzle.answer))) }
+    if sheet.strikes.has(strike) {
+      return Hint { chamber: clue.chambers[0], advice: :wrong_strike(strike) }
     }
   }
 
@@ -144,7 +169,7 @@ fn left_by(clues: [Clue], chamber: Size, options: [DropSet]) -> DropSet {
 
 pub fn Hint.follow(self, edit sheet: Sheet) {
   // Taking a hint writes just what it says, and in its own chamber alone.
-  claim sheet.marks.size == old sheet.marks.size and sheet.strikes == old sheet.strikes
+  claim sheet.marks.size == old sheet.marks.size
   claim every other, kept in old sheet.marks { other == @chamber or sheet.marks[other] == kept }
   claim if @advice is :deduce(step)
       and not step.left.is_empty()
@@ -152,9 +177,19 @@ pub fn Hint.follow(self, edit sheet: Sheet) {
     sheet.marks[@chamber].options() == step.left
   }
 
+  // Restoring a combination changes nothing else, and no other hint changes a strike.
+  claim if @advice is :wrong_strike(strike) {
+    sheet.marks == old sheet.marks and every other: Strike {
+      sheet.strikes.has(other) == ((old sheet.strikes).has(other) and other != strike)
+    }
+  } else {
+    sheet.strikes == old sheet.strikes
+  }
+
   edit mark = sheet.marks[@chamber]
   match @advice {
     :wrong_number(_) | :wrong_notes => mark.erase()
+    :wrong_strike(strike) => sheet.strikes.retain(other => other != strike)
     :deduce(step) if step.left.count() == 1 => mark.number = step.left.sole()
     :deduce(step) => mark.notes = step.left
   }

@@ -22,6 +22,22 @@ test "hints lead out of any muddle" (marks: [Mark; 7]) {
   follow_to_the_end(load(3), Sheet { marks })
 }
 
+test "when everything is struck out, hints restore one combination for each clue" {
+  puzzle = load(each(3, 17))
+  var sheet = Sheet.blank(puzzle.answer.size)
+  for clue in puzzle.nest.clues {
+    for set in sheet.combinations_for(clue) { sheet.toggle_strike(Strike { clue: clue.id, set }) }
+  }
+
+  for clue in puzzle.nest.clues {
+    hint = find_hint(puzzle, sheet) else panic("a strike is still wrong")
+    expect hint.advice is :wrong_strike(strike) and strike.clue == clue.id
+    hint.follow(edit sheet)
+  }
+
+  expect find_hint(puzzle, sheet) == find_hint(puzzle, Sheet.blank(puzzle.answer.size))
+}
+
 test "a hint names enough clues to leave what it says, and none that it could do without" {
   puzzle = load(each(6, 17, 26))
   var sheet = Sheet.blank(puzzle.answer.size), most_named = 0
