@@ -48,15 +48,18 @@ polygon {
 .rim { fill: none; stroke-width: 20; }
 .floor { fill: currentColor; stroke: currentColor; stroke-width: 12; color: #1b0f09; }
 
+.tinted .floor { color: #46300b; }
+
 @media (hover: hover) {
   .chamber:hover .floor { color: #311d10; }
+  .tinted:hover .floor { color: #53390d; }
 }
 
 .chamber.selected .rim { stroke: var(--honey); }
 .chamber.selected:focus-visible .rim { stroke: #fff1d2; }
 .chamber.selected .floor { color: #40250e; }
 
-.chamber.in_reach .floor { color: #5f3d10; }
+.chamber.in_reach .floor { color: #754c10; }
 .chamber.plugged :global(.ant) { opacity: 0.45; }
 .chamber.plugged .floor { color: #0d0705; }
 

@@ -18,13 +18,15 @@ fn reaches(clue: Clue, chamber: Size) -> Bool {
   clue.chambers.find(chamber) is some(depth) and depth < reach_of(clue)
 }
 
-// How a chamber stands to the clues that are being traced.
-type Lighting = unlit | in_reach | plugged
+// How a chamber stands to the clues that are being traced, or else to the selected chamber's.
+type Lighting = unlit | tinted | in_reach | plugged
 
 fn lighting(chamber: Size) -> Lighting {
   if game.is_solved { return :unlit }
   if game.traced.any(clue => reaches(clue, chamber)) { return :in_reach }
-  if game.traced.any(clue => clue.chambers.has(chamber)) { :plugged } else { :unlit }
+  if game.traced.any(clue => clue.chambers.has(chamber)) { return :plugged }
+  crossing = game.nest.clues_through(game.selected)
+  if crossing.any(clue => reaches(clue, chamber)) { :tinted } else { :unlit }
 }
 
 pub view Board() {

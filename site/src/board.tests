@@ -1,6 +1,6 @@
 import test_tabs { BoundingBox, css, open_tab }
 import ./catalog { load }
-import ./helpers { ant_in, enter, note }
+import ./helpers { ant_in, enter, lit, note, select, solve_first_nest }
 
 with test_tabs
 
@@ -102,6 +102,20 @@ test "a passage is dug from each clue to the end of its tunnel" {
   passage = css(".hollows line:nth-child(2)")
   ends = ["x1", "y1", "x2", "y2"].map(name => tab.attribute(passage, name) else "")
   expect ends == ["93", "-161", "-50", "87"]
+}
+
+test "the selected chamber's tunnels are tinted as far as their sixes, unless they're traced" {
+  tab = open_tab("/")
+  expect lit(tab, "tinted") == [0, 1, 2, 3, 6]
+  select(tab, 1)
+  expect lit(tab, "tinted") == [0, 1, 3, 5]
+  enter(tab, 3, 6)
+  select(tab, 1)
+  expect lit(tab, "tinted") == [0, 1, 3]
+  tab.click("Clue 9 east")
+  expect lit(tab, "tinted") == [3] and lit(tab, "in_reach") == [0, 1]
+  solve_first_nest(tab)
+  expect lit(tab, "tinted").is_empty()
 }
 
 test "each note has its own place, in two rows of three" {
