@@ -77,6 +77,20 @@ test "a clue that's met by its whole tunnel doesn't speak of a plug" {
   expect progress(tab) == "Met."
 }
 
+test "a clue whose first chamber is empty speaks of a six that plugs anything" {
+  tab = open_tab("/")
+  enter(tab, 5, 6)
+  expect progress(tab) == "3 chambers long."
+  enter(tab, 3, 6)
+  expect progress(tab) == "3 chambers long. A 6 plugs the 2nd."
+}
+
+test "the plug can be anywhere in the longest tunnel" {
+  (depth, place) = each((2, "3rd"), (3, "4th"), (7, "8th"))
+  numbers: List<Drops?> = List.filled_by(9, i => if i == depth { 6 } else { none })
+  expect wording.progress(12, numbers) == "9 chambers long. A 6 plugs the {place}."
+}
+
 test "a combination is struck out for one clue only, and can be brought back" {
   tab = open_tab("/")
   select(tab, 3)

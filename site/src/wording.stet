@@ -2,7 +2,7 @@
 import ./drops { DropSet, Drops, full }
 import ./nest { Clue, Nest }
 import ./sheet { Mark }
-import ./verdict { Verdict, judge, surely_counted }
+import ./verdict { Verdict, furthest_reach, judge, surely_counted }
 
 pub fn chamber_name(nest: Nest, chamber: Size) -> Text {
   r = nest.chambers[chamber].r
@@ -35,10 +35,20 @@ pub table verdict_suffix(verdict: Verdict) -> Str {
   :broken(_) => ", broken"
 }
 
+// A six in the last chamber has nothing to plug.
+fn length_and_plug(numbers: [Drops?]) -> Text {
+  reach = furthest_reach(numbers)
+  if reach == numbers.size { return "{numbers.size} chambers long." }
+  "{numbers.size} chambers long. A 6 plugs the {ordinals[reach - 1]}."
+}
+
+// The longest tunnels have nine chambers.
+const ordinals: List<Text> = ["1st", "2nd", "3rd", "4th", "5th", "6th", "7th", "8th"]
+
 pub fn progress(total: Int, numbers: [Drops?]) -> Text {
   stretch = surely_counted(numbers)
   match judge(total, numbers) {
-    :open if stretch.is_empty() => "{numbers.size} chambers long."
+    :open if stretch.is_empty() => length_and_plug(numbers)
     :open => "{stretch.sum()} so far, {total - stretch.sum()} to go."
     :met if stretch.size < numbers.size => "Met. The 6 plugs the rest."
     :met => "Met."
