@@ -66,24 +66,30 @@ main {
 }
 
 .panel {
-  display: grid;
+  display: flex;
+  flex-direction: column;
   gap: 0.5rem;
 }
 
 @media (max-width: 54rem) {
   .page { --board-height: max(20rem, 58dvh); }
-  header { height: 4.75rem; padding: 0 0.75rem 1.6rem; gap: 0.25rem; }
+  header { height: 3.25rem; padding: 0 0.75rem 0.5rem; gap: 0.25rem; }
+  header button { min-height: 2.25rem; font-size: 0.875rem; }
   h1 { font-size: 1.15rem; }
 
   main {
     grid-template-columns: minmax(0, 1fr);
-    gap: 0.5rem;
+    gap: 0.25rem;
     max-width: 40rem;
     padding: 0 0.25rem 1rem;
   }
 
   .nest { display: contents; }
-  .panel { padding: 0 0.5rem; }
+  .panel { gap: 0.25rem; padding: 0 0.5rem; }
+
+  /* An empty status gives back its gap. Hiding it would stop a screen reader from listening. */
+  [role="status"]:not(:has(*)) { margin-top: -0.25rem; }
+
   .reminder { order: 1; padding: 0 0.5rem; font-size: 0.85rem; }
   .reminder.lesson { order: -1; --example-width: 17rem; }
   .reminder p { margin: 0; }

@@ -1,5 +1,6 @@
-import test_tabs { css, open_tab }
-import ./helpers { ant_in, enter }
+import test_tabs { BrowserTab, css, open_blank_tab, open_tab }
+import ./catalog { load }
+import ./helpers { ant_in, enter, select }
 
 with test_tabs
 
@@ -10,6 +11,34 @@ test "the nest and the numbers fit on a phone's screen together" {
   expect not tab.overflows_horizontally(css("html"))
   button = tab.bounding_box("Enter 6")
   expect button.y + button.height <= 640.0
+}
+
+fn is_on_a_phone(tab: BrowserTab, target: Str) -> Bool {
+  box = tab.bounding_box(target)
+  0.0 <= box.x <= 360.0 - box.width and 0.0 <= box.y <= 640.0 - box.height
+}
+
+test "a phone shows the last nest at full width, the pad, the pencil buttons and any one list" {
+  set_time_limit(120s)
+  tab = open_blank_tab()
+  if each(false, true) { tab.add_touch_screen() }
+  tab.resize(360, 640)
+  tab.visit("/?nest=100")
+  board = tab.bounding_box(css(".board"))
+  expect board.width == 352.0 and board.height == 308.0
+  for clue in load(100).nest.clues {
+    tab.click(css("#clue-{clue.id}"))
+    expect is_on_a_phone(tab, css("#entry-{clue.id}"))
+  }
+
+  // This is the tallest that a list gets: two rows, a plug, and the selected chamber behind it.
+  enter(tab, 11, 6)
+  select(tab, 10)
+  tab.click("Clue 16 west")
+  expect tab.count(css("#entry-8 .combination")) == 3 and tab.is_visible(css("#entry-8 .uncounted"))
+  parts = ["h1", ".board", ".numbers", ".actions", ".pencil-tools", "#entry-8"]
+  for part in parts { expect is_on_a_phone(tab, css(part)) }
+  expect tab.bounding_box(css(".board")).y == board.y
 }
 
 test "the keys still work after the focused button is disabled or removed" {

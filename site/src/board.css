@@ -3,6 +3,7 @@
   width: 100%;
   max-height: var(--board-height);
   margin: auto;
+  overflow: visible;
   user-select: none;
   touch-action: manipulation;
   -webkit-tap-highlight-color: transparent;

@@ -25,7 +25,7 @@
 }
 
 .dimmed svg {
-  opacity: 0.4;
+  opacity: 0.55;
   filter: grayscale(1);
 }
 
@@ -52,4 +52,10 @@ text {
   fill: var(--pencil);
   font-size: 42px;
   text-anchor: middle;
+}
+
+@media (max-width: 54rem) {
+  .numbers button { padding: 0; }
+  .numbers svg { max-height: 2.75rem; }
+  .actions button { gap: 0; min-height: 2.5rem; padding: 0; }
 }

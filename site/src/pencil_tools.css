@@ -1,6 +1,7 @@
 .pencil-tools {
   display: flex;
   flex-wrap: wrap;
+  align-items: center;
   gap: 0.375rem;
   font-size: min(0.85rem, 3.4vw);
 }
@@ -37,4 +38,11 @@ label {
 
 .trouble {
   border-color: var(--alarm);
+}
+
+@media (max-width: 54rem) {
+  button,
+  label { min-height: 2.25rem; }
+
+  .refusal { padding: 0.3rem 0.6rem; font-size: 0.85rem; }
 }

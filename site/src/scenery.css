@@ -8,5 +8,5 @@ svg {
 
 /* On a phone the desert is further off, which keeps it clear of the title and the buttons. */
 @media (max-width: 54rem) {
-  svg { height: 2.25rem; }
+  svg { height: 1.25rem; }
 }
