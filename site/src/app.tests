@@ -41,6 +41,18 @@ test "a phone shows the last nest at full width, the pad, the pencil buttons and
   expect tab.bounding_box(css(".board")).y == board.y
 }
 
+test "on a phone, three notes take up most of their chamber's width, and stay inside it" {
+  set_time_limit(120s)
+  tab = open_tab("/?nest=100")
+  tab.resize(360, 640)
+  tab.click("Pencil in")
+  rim = tab.bounding_box(css("#chamber-0 .rim"))
+  notes = tab.bounding_boxes(css("#chamber-0 .note"))
+  (left, right) = (notes[0].x, notes[2].x + notes[2].width)
+  expect rim.x <= left and right <= rim.x + rim.width
+  expect notes[..3].sum(box => box.width) > 0.8 * rim.width
+}
+
 test "the keys still work after the focused button is disabled or removed" {
   tab = open_tab("/")
   enter(tab, 6, 1)

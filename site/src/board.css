@@ -64,9 +64,10 @@ polygon {
 .chamber.plugged :global(.ant) { opacity: 0.45; }
 .chamber.plugged .floor { color: #0d0705; }
 
+/* Any larger, and the corner notes would cross the chamber's sloping walls. */
 .note {
   fill: var(--pencil);
-  font-size: 25px;
+  font-size: 36px;
   font-weight: 600;
   text-anchor: middle;
 }

@@ -94,7 +94,7 @@ view Chamber(chamber: Size) {
 
 view Notes(notes: DropSet) {
   for drops in notes.list() {
-    <text class="note" x={(drops - 1) % 3 * 22 - 22} y={(drops - 1) / 3 * 27 - 5}>"{drops}"</text>
+    <text class="note" x={(drops - 1) % 3 * 22 - 22} y={(drops - 1) / 3 * 29 - 2}>"{drops}"</text>
   }
 }
 

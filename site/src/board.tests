@@ -125,7 +125,7 @@ test "each note has its own place, in two rows of three" {
     ["x", "y"].map(name => tab.attribute(css(".note", text: digit), name) else "").join(" ")
   })
 
-  expect places == ["-22 -5", "22 -5", "0 22"]
+  expect places == ["-22 -2", "22 -2", "0 27"]
 }
 
 test "a screen reader is told each chamber's number or notes" {
