@@ -88,7 +88,7 @@ main {
   .panel { gap: 0.25rem; padding: 0 0.5rem; }
 
   /* An empty status gives back its gap. Hiding it would stop a screen reader from listening. */
-  [role="status"]:not(:has(*)) { margin-top: -0.25rem; }
+  [role="status"]:empty { margin-top: -0.25rem; }
 
   .reminder { order: 1; padding: 0 0.5rem; font-size: 0.85rem; }
   .reminder.lesson { order: -1; --example-width: 17rem; }

@@ -21,6 +21,7 @@ button:hover {
 }
 
 label {
+  align-content: center;
   align-items: center;
   gap: 0.4rem;
   padding-left: 0.25rem;
