@@ -34,10 +34,37 @@ pub view Help(on.close) {
         <p>"Every nest has one answer, and none needs a guess."</p>
       </section>
       <section>
+        <h3>"What fits"</h3>
+        <p>
+          "A number fits a chamber if each clue that crosses it could still be met with that number there. Each clue is judged alone, by its tunnel's numbers and notes, and without the combinations that you've struck out."
+        </p>
+        <p>
+          <b>"Show what fits"</b>
+          " dims the numbers that wouldn't fit the selected chamber if it were blank. You can still write them."
+        </p>
+      </section>
+      <section>
+        <h3>"Pencil work"</h3>
+        <p>
+          <b>"Pencil in"</b>
+          " notes what fits the selected chamber. If it has notes already, it takes out those that don't fit."
+        </p>
+        <p>
+          <b>"Pencil all"</b>
+          " does that for every chamber with no number or notes. Neither writes a number, and one Undo takes a press back."
+        </p>
+        <p>
+          "If nothing fits a chamber, nothing is written, and some mark or strike must be wrong. "
+          <b>"Hint"</b>
+          " finds it, and offers to restore a combination that you shouldn't have struck out."
+        </p>
+      </section>
+      <section>
         <h3>"Keys"</h3>
         <p>
-          "The arrows move, and 1 to 6 write. Hold Shift for a note. Enter lights each of a chamber's tunnels in turn."
+          "The arrows move, and 1 to 6 write. Enter lights each of a chamber's tunnels in turn."
         </p>
+        <p>"Shift with a digit makes a note, but not on every keyboard. N always works."</p>
         <shortcuts.Sheet commands={keys.commands}/>
       </section>
     </div>

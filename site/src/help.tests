@@ -14,3 +14,11 @@ test "the help's examples follow the rule, and keys don't reach the nest behind 
   tab.press("3")
   expect ant_in(tab, 0) == "3"
 }
+
+test "the help explains the pencil work, lists its keys, and warns about Shift" {
+  tab = open_tab("/")
+  tab.click("How to play")
+  expect tab.texts(css("dialog b")) == ["Show what fits", "Pencil in", "Pencil all", "Hint"]
+  for label in ["Pencil in", "Pencil all"] { expect tab.has_text(css("dialog .shortcuts"), label) }
+  expect tab.has_text(css("dialog"), "not on every keyboard")
+}
