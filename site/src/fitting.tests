@@ -21,7 +21,7 @@ test "a strike counts only for its own clue" {
 }
 
 // The rule as it's worded, which tries every filling and shares no code with the page.
-fn plainly_fitting(nest: Nest, sheet: Sheet, chamber: Size) -> List<Drops> {
+pub fn plainly_fitting(nest: Nest, sheet: Sheet, chamber: Size) -> List<Drops> {
   var left = copy amounts
   for clue in nest.clues {
     depth = clue.chambers.find(chamber) else continue

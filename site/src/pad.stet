@@ -27,7 +27,12 @@ pub view Pad() {
       verb = if game.is_noting { "Note" } else { "Enter" }
       is_dimmed = not @undimmed.has(drops)
       warning = if is_dimmed { ", doesn't fit" } else { "" }
-      <button class="plain" class.dimmed={is_dimmed} aria-label="{verb} {drops}{warning}" on.click={game.write(drops)}>
+      <button
+        class="plain"
+        class.dimmed={is_dimmed}
+        aria-label="{verb} {drops}{warning}"
+        on.click={game.write(drops)}
+      >
         <svg viewBox="-42 -58 84 110" aria-hidden="true">
           if game.is_noting { <text y="12">"{drops}"</text> } else { <Ant drops={drops}/> }
         </svg>

@@ -1,7 +1,10 @@
 import random { Rng }
 import test_tabs { BrowserTab, css, open_tab }
+import ./catalog { load }
 import ./drops { Drops }
+import ./fitting { plainly_fitting }
 import ./helpers { ant_in, enter, note, notes_in, select }
+import ./sheet { Mark, Sheet, Strike }
 
 with test_tabs
 
@@ -42,13 +45,15 @@ test "restarting asks first, and can be undone" {
   expect ant_in(tab, 0) == "5"
 }
 
-// The moves keep to chambers 0 and 1, so that they often meet. Clue 0 crosses only the first, and
-// clue 1 only the second.
+// Apart from Pencil all, the moves keep to chambers 0 and 1, so that they often meet. Clue 0
+// crosses only the first, and clue 1 only the second.
 type Chamber = Int where 0 <= it <= 1
 
 type Move =
   | write(Chamber, Drops)
   | pencil(Chamber, Drops)
+  | pencil_in(Chamber)
+  | pencil_all
   | erase(Chamber)
   | strike(Chamber, Int)
   | restart
@@ -58,13 +63,33 @@ type Move =
   | write_in_other_tab(nest: Int, chamber: Chamber, drops: Drops)
 
 data PlainSheet {
-  numbers: List<Drops?> = [none, none],
+  numbers: List<Drops?> = List.filled(7, none),
   notes: Set<(Int, Drops)> = Set(),
   struck: Set<(Int, Text)> = Set(),
 }
 
 fn PlainSheet.notes_in(self, chamber: Int) -> List<Text> {
   amounts.filter(drops => @notes.has((chamber, drops))).map(drops => "{drops}")
+}
+
+fn PlainSheet.fitting(self, chamber: Size) -> List<Drops> {
+  var sheet = Sheet { marks: @numbers.map(number => Mark { number }) }
+  for (at, drops) in @notes { sheet.marks[at].notes = sheet.marks[at].notes.plus(drops) }
+  for (clue, text) in @struck {
+    set = DropSet.of(amounts.filter(drops => text.contains("{drops}")))
+    sheet.strikes.push(Strike { clue, set })
+  }
+
+  plainly_fitting(load(1).nest, sheet, chamber)
+}
+
+fn PlainSheet.pencil(edit self, chambers: [Size]) {
+  found = chambers.map(chamber => @fitting(chamber))
+  if found.any(it => it.is_empty()) { return }
+  for i, chamber in chambers {
+    @notes.retain(it => it.0 != chamber)
+    for drops in found[i] { _ = @notes.add((chamber, drops)) }
+  }
 }
 
 // Every version of the first nest that Undo and Redo can reach, and which of them is showing.
@@ -86,6 +111,18 @@ fn PlainGame.play(edit self, tab: BrowserTab, move: Move) {
       }
 
       sheet.numbers[chamber] = none
+    }
+    :pencil_in(chamber) => {
+      select(tab, chamber)
+      tab.click("Pencil in")
+      if sheet.numbers[chamber] is none { sheet.pencil([chamber]) }
+    }
+    :pencil_all => {
+      tab.click("Pencil all")
+      chambers: List<Size> = [0, 1, 2, 3, 4, 5, 6]
+      sheet.pencil(
+        chambers.filter(it => sheet.numbers[it] is none and sheet.notes_in(it).is_empty())
+      )
     }
     :erase(chamber) => {
       select(tab, chamber)
@@ -145,7 +182,9 @@ fn PlainGame.compare(self, tab: BrowserTab) {
     expect ant_in(tab, chamber) == (number.map(drops => "{drops}") else "")
     expect notes_in(tab, chamber)
       == if number is none { sheet.notes_in(chamber).join("") } else { "" }
+  }
 
+  for chamber in 0..=1 {
     select(tab, chamber)
     listed = tab.texts(css("#entry-{chamber} .combination"))
     expect tab.texts(css("#entry-{chamber} .combination[aria-pressed=true]"))
@@ -154,7 +193,7 @@ fn PlainGame.compare(self, tab: BrowserTab) {
 }
 
 fn any_move(edit rng: Rng) -> Move {
-  match rng.below(18) {
+  match rng.below(23) {
     0..=1 => :write(rng.below(2), 1 + rng.below(6))
     2..=4 => :pencil(rng.below(2), 1 + rng.below(6))
     5..=6 => :erase(rng.below(2))
@@ -163,14 +202,16 @@ fn any_move(edit rng: Rng) -> Move {
     13 => :redo
     14 => :restart
     15 => :reload
+    16..=18 => :pencil_in(rng.below(2))
+    19..=20 => :pencil_all
     else => :write_in_other_tab(1 + rng.below(3), rng.below(2), 1 + rng.below(6))
   }
 }
 
 // A few long games cost far less than the 200 that generated parameters would ask for.
-test "marks, strikes, undo, reloading and other tabs agree with a plain model" {
+test "marks, strikes, pencilling, undo, reloading and other tabs agree with a plain model" {
   set_time_limit(120s)
-  var rng = random.new(each(1..=4)), model = PlainGame {}
+  var rng = random.new(each(1..=6)), model = PlainGame {}
   tab = open_tab("/")
   for _ in 0..60 {
     model.play(tab, any_move(edit rng))
