@@ -14,7 +14,8 @@ pub spec fn avoids(ants: [Drops], clue: Clue, strikes: [Strike]) -> Bool {
 
 // Whether the answer uses no combination that's struck out.
 pub spec fn strikes_are_right(strikes: [Strike], answer: [Drops], nest: Nest) -> Bool {
-  answer.size == nest.chambers.size and every clue in nest.clues { avoids(clue.along(answer), clue, strikes) }
+  answer.size == nest.chambers.size
+    and every clue in nest.clues { avoids(clue.along(answer), clue, strikes) }
 }
 
 // Whether some filling of the tunnel has `drops` at that depth, agrees with the marks at every

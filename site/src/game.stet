@@ -36,7 +36,8 @@ pub var traced: List<Clue> = []
 // A hint is about the selected chamber and the present marks, so it goes when either changes.
 pub var hint: Hint? = none
 
-// Why the last pencil press changed nothing. It goes when a hint would, and each replaces the other.
+// Why the last pencil press changed nothing. It goes when a hint would, and each replaces the
+// other.
 pub var refusal: Refusal? = none
 
 // The sheet that the history and the messages belong to.
@@ -88,8 +89,8 @@ pub fn toggle_trace(clue: Clue) {
 // Steps through the clues that cross the selected chamber, and then lights none.
 pub fn trace_next() {
   current = @traced.first()?.id else -1
-  next = @nest.clues_through(@selected).first_where(clue => clue.id > current)
-  @traced = if next is some(clue) { [clue] } else { [] }
+  @traced = @nest.clues_through(@selected).filter(clue => clue.id > current)
+  @traced.truncate(1)
 }
 
 pub fn toggle_list() { @is_list_open = not @is_list_open }
