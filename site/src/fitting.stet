@@ -1,5 +1,8 @@
 // Which numbers fit a chamber, going by the player's numbers, notes and strikes.
-import ./combinations { combinations, is_made_of, leaves_a_choice, obeys }
+import ./combinations {
+  combinations, is_made_of, leaves_a_choice, obeys, the_list_is_exact, has_a_filling,
+  nothing_possible_is_dropped,
+}
 import ./drops { DropSet, Drops, amounts }
 import ./nest { Clue, Nest }
 import ./sheet { Sheet, Strike }
@@ -18,19 +21,24 @@ pub spec fn strikes_are_right(strikes: [Strike], answer: [Drops], nest: Nest) ->
     and every clue in nest.clues { avoids(clue.along(answer), clue, strikes) }
 }
 
-// Whether some filling of the tunnel has `drops` at that depth, agrees with the marks at every
-// other depth, meets the clue, and isn't struck out.
+// Whether this filling has `drops` at that depth, and agrees with the marks at every other.
+spec fn puts(ants: [Drops], drops: Drops, depth: Size, tunnel: [DropSet]) -> Bool {
+  ants.size == tunnel.size and every i in 0..ants.size {
+    if i == depth { ants[i] == drops } else { tunnel[i].has(ants[i]) }
+  }
+}
+
+// Whether this clue, read by itself, would allow `drops` in the chamber if that were blank.
 spec fn has_room(
   clue: Clue,
-  depth: Size,
+  chamber: Size,
   drops: Drops,
-  tunnel: [DropSet],
+  options: [DropSet],
   strikes: [Strike],
 ) -> Bool {
-  any ants: List<Drops> {
-    ants.size == tunnel.size
-      and ants.get(depth) == drops
-      and (every i in 0..ants.size { i == depth or tunnel[i].has(ants[i]) })
+  depth = clue.chambers.find(chamber) else return true
+  clue.is_within(options.size) and any ants: List<Drops> {
+    puts(ants, drops, depth, clue.along(options))
       and meets(ants, clue.total)
       and avoids(ants, clue, strikes)
   }
@@ -38,10 +46,8 @@ spec fn has_room(
 
 // Whether `drops` fits the chamber, disregarding that chamber's own number and notes.
 pub spec fn would_fit(drops: Drops, nest: Nest, sheet: Sheet, chamber: Size) -> Bool {
-  sheet.marks.size == nest.chambers.size and every clue in nest.clues {
-    if clue.chambers.find(chamber) is some(depth) {
-      has_room(clue, depth, drops, clue.along(sheet.options()), sheet.strikes)
-    }
+  every clue in nest.clues {
+    has_room(clue, chamber, drops, sheet.options(), sheet.strikes)
   }
 }
 
@@ -51,9 +57,30 @@ pub spec fn fits(drops: Drops, nest: Nest, sheet: Sheet, chamber: Size) -> Bool 
     and would_fit(drops, nest, sheet, chamber)
 }
 
+// Whether the player's numbers, notes and strikes all agree with this answer to the nest.
+pub spec fn is_right(sheet: Sheet, nest: Nest, answer: [Drops]) -> Bool {
+  answer.size == nest.chambers.size
+    and (every clue in nest.clues { meets(clue.along(answer), clue.total) })
+    and obeys(answer, sheet.options())
+    and strikes_are_right(sheet.strikes, answer, nest)
+}
+
 pub fn what_fits(nest: Nest, sheet: Sheet, chamber: Size) -> DropSet {
   require chamber < sheet.marks.size == nest.chambers.size
   claim every drops: Drops { result.has(drops) == fits(drops, nest, sheet, chamber) }
+  claim every answer: List<Drops> {
+    if is_right(sheet, nest, answer) { result.has(answer[chamber]) }
+  }
+
+  prove every answer: List<Drops> {
+    every clue in nest.clues {
+      if is_right(sheet, nest, answer) {
+        has_room(clue, chamber, answer[chamber], sheet.options(), sheet.strikes)
+      }
+    }
+  } by {
+    an_answer_has_room(answer, clue, chamber, sheet.options(), sheet.strikes)
+  }
 
   what_would_fit(nest, sheet, chamber).shared_with(sheet.marks[chamber].options())
 }
@@ -64,24 +91,79 @@ pub fn what_would_fit(nest: Nest, sheet: Sheet, chamber: Size) -> DropSet {
   claim every drops: Drops { result.has(drops) == would_fit(drops, nest, sheet, chamber) }
 
   options = sheet.options()
-  var left = DropSet.anything()
-  for clue in nest.clues {
-    depth = clue.chambers.find(chamber) else continue
-    left = left.shared_with(allowed_by(clue, depth, clue.along(options), sheet.strikes))
-  }
+  prove leaves_a_choice(options)
+  fitting = amounts.filter(drops => {
+    nest.clues.all(clue => allows(clue, chamber, drops, options, sheet.strikes))
+  })
 
-  left
-}
-
-fn allowed_by(clue: Clue, depth: Size, tunnel: [DropSet], strikes: [Strike]) -> DropSet {
-  DropSet.of(amounts.filter(drops => allows(clue, depth, drops, tunnel, strikes)))
+  DropSet.of(fitting)
 }
 
 // A clue allows a number if writing it would leave something in the list that isn't struck out.
-fn allows(clue: Clue, depth: Size, drops: Drops, tunnel: [DropSet], strikes: [Strike]) -> Bool {
-  claim if leaves_a_choice(tunnel) { result == has_room(clue, depth, drops, tunnel, strikes) }
+fn allows(clue: Clue, chamber: Size, drops: Drops, options: [DropSet], strikes: [Strike]) -> Bool {
+  proved require leaves_a_choice(options)
+  claim result == has_room(clue, chamber, drops, options, strikes)
 
-  var trial: List<DropSet> = copy tunnel
+  depth = clue.chambers.find(chamber) else return true
+  var trial = clue.along(options)
   trial[depth] = DropSet.only(drops)
-  combinations(clue.total, trial).any(set => not strikes.has(Strike { clue: clue.id, set }))
+  prove every ants: List<Drops> {
+    obeys(ants, trial) == puts(ants, drops, depth, clue.along(options))
+  }
+
+  has_an_unstruck_combination(clue, trial, strikes)
+}
+
+fn has_an_unstruck_combination(clue: Clue, tunnel: [DropSet], strikes: [Strike]) -> Bool {
+  proved require leaves_a_choice(tunnel)
+  claim result == any ants: List<Drops> {
+    obeys(ants, tunnel) and meets(ants, clue.total) and avoids(ants, clue, strikes)
+  }
+
+  listed = combinations(clue.total, tunnel)
+  unstruck = listed.first_where(set => not strikes.has(Strike { clue: clue.id, set }))
+  prove if unstruck is some(set) { has_a_filling(set, clue.total, tunnel) } by {
+    the_list_is_exact(clue.total, tunnel)
+  }
+
+  prove every ants: List<Drops> {
+    if unstruck is some(set) and is_made_of(counted(ants), set) { avoids(ants, clue, strikes) }
+  } by {
+    if unstruck is some(set) { a_filling_has_one_combination(ants, set, clue, strikes) }
+  }
+
+  prove every ants: List<Drops> {
+    if obeys(ants, tunnel) and meets(ants, clue.total) and avoids(ants, clue, strikes) {
+      unstruck is not none
+    }
+  } by {
+    nothing_possible_is_dropped(ants, tunnel, clue.total)
+  }
+
+  unstruck is not none
+}
+
+proof fn an_answer_has_room(
+  answer: [Drops],
+  clue: Clue,
+  chamber: Size,
+  options: [DropSet],
+  strikes: [Strike],
+) {
+  require chamber < answer.size and clue.is_within(answer.size) and obeys(answer, options)
+  require meets(clue.along(answer), clue.total) and avoids(clue.along(answer), clue, strikes)
+  claim has_room(clue, chamber, answer[chamber], options, strikes)
+
+  if clue.chambers.find(chamber) is some(depth) {
+    prove puts(clue.along(answer), answer[chamber], depth, clue.along(options))
+  }
+}
+
+proof fn a_filling_has_one_combination(ants: [Drops], set: DropSet, clue: Clue, strikes: [Strike]) {
+  require is_made_of(counted(ants), set) and not strikes.has(Strike { clue: clue.id, set })
+  claim avoids(ants, clue, strikes)
+
+  prove every other: DropSet {
+    if amounts.all(drops => other.has(drops) == set.has(drops)) { other == set }
+  }
 }

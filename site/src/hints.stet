@@ -98,6 +98,8 @@ fn find_mistake(answer: [Drops], sheet: Sheet) -> Hint? {
 }
 
 fn find_wrong_strike(puzzle: Puzzle, sheet: Sheet) -> Hint? {
+  claim (result is none) == strikes_are_right(sheet.strikes, puzzle.answer, puzzle.nest)
+
   for clue in puzzle.nest.clues {
     strike = Strike { clue: clue.id, set: DropSet.of(counted(clue.along(puzzle.answer))) }
     if sheet.strikes.has(strike) {

@@ -1,6 +1,6 @@
 // The two presses that write what fits as notes.
 import ./drops { Drops }
-import ./fitting { fits, what_fits }
+import ./fitting { fits, is_right, what_fits }
 import ./nest { Nest }
 import ./sheet { Mark, Sheet }
 
@@ -18,8 +18,19 @@ spec fn is_stuck(nest: Nest, sheet: Sheet, chamber: Size) -> Bool {
   every drops: Drops { not fits(drops, nest, sheet, chamber) }
 }
 
+// While the player's marks and strikes are right, a press mustn't rule out a true number, or say
+// that something is wrong.
+spec fn does_no_harm(nest: Nest, before: Sheet, after: Sheet, refusal: Refusal?) -> Bool {
+  every answer: List<Drops> {
+    if is_right(before, nest, answer) {
+      is_right(after, nest, answer) and refusal is not some(:nothing_fits(_))
+    }
+  }
+}
+
 pub fn pencil_in(nest: Nest, edit sheet: Sheet, chamber: Size) -> Refusal? {
   require chamber < sheet.marks.size == nest.chambers.size
+  claim does_no_harm(nest, old sheet, sheet, result)
   claim (result is not none) == (sheet == old sheet)
   claim sheet.marks.size == old sheet.marks.size and sheet.strikes == old sheet.strikes
   claim every other, kept in old sheet.marks { other == chamber or sheet.marks[other] == kept }
@@ -40,6 +51,7 @@ pub fn pencil_in(nest: Nest, edit sheet: Sheet, chamber: Size) -> Refusal? {
 
 pub fn pencil_all(nest: Nest, edit sheet: Sheet) -> Refusal? {
   require sheet.marks.size == nest.chambers.size
+  claim does_no_harm(nest, old sheet, sheet, result)
   claim (result is not none) == (sheet == old sheet)
   claim sheet.marks.size == old sheet.marks.size and sheet.strikes == old sheet.strikes
   claim match result {
