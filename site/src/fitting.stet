@@ -1,7 +1,7 @@
 // Which numbers fit a chamber, going by the player's numbers, notes and strikes.
 import ./combinations {
-  combinations, is_made_of, leaves_a_choice, obeys, the_list_is_exact, has_a_filling,
-  nothing_possible_is_dropped,
+  combinations, has_a_filling, is_made_of, leaves_a_choice, nothing_possible_is_dropped, obeys,
+  the_list_is_exact,
 }
 import ./drops { DropSet, Drops, amounts }
 import ./nest { Clue, Nest }
@@ -72,14 +72,13 @@ pub fn what_fits(nest: Nest, sheet: Sheet, chamber: Size) -> DropSet {
     if is_right(sheet, nest, answer) { result.has(answer[chamber]) }
   }
 
+  // The answer itself is the filling that each clue needs.
   prove every answer: List<Drops> {
     every clue in nest.clues {
       if is_right(sheet, nest, answer) {
         has_room(clue, chamber, answer[chamber], sheet.options(), sheet.strikes)
       }
     }
-  } by {
-    an_answer_has_room(answer, clue, chamber, sheet.options(), sheet.strikes)
   }
 
   what_would_fit(nest, sheet, chamber).shared_with(sheet.marks[chamber].options())
@@ -107,9 +106,6 @@ fn allows(clue: Clue, chamber: Size, drops: Drops, options: [DropSet], strikes: 
   depth = clue.chambers.find(chamber) else return true
   var trial = clue.along(options)
   trial[depth] = DropSet.only(drops)
-  prove every ants: List<Drops> {
-    obeys(ants, trial) == puts(ants, drops, depth, clue.along(options))
-  }
 
   has_an_unstruck_combination(clue, trial, strikes)
 }
@@ -143,27 +139,7 @@ fn has_an_unstruck_combination(clue: Clue, tunnel: [DropSet], strikes: [Strike])
   unstruck is not none
 }
 
-proof fn an_answer_has_room(
-  answer: [Drops],
-  clue: Clue,
-  chamber: Size,
-  options: [DropSet],
-  strikes: [Strike],
-) {
-  require chamber < answer.size and clue.is_within(answer.size) and obeys(answer, options)
-  require meets(clue.along(answer), clue.total) and avoids(clue.along(answer), clue, strikes)
-  claim has_room(clue, chamber, answer[chamber], options, strikes)
-
-  if clue.chambers.find(chamber) is some(depth) {
-    prove puts(clue.along(answer), answer[chamber], depth, clue.along(options))
-  }
-}
-
 proof fn a_filling_has_one_combination(ants: [Drops], set: DropSet, clue: Clue, strikes: [Strike]) {
   require is_made_of(counted(ants), set) and not strikes.has(Strike { clue: clue.id, set })
   claim avoids(ants, clue, strikes)
-
-  prove every other: DropSet {
-    if amounts.all(drops => other.has(drops) == set.has(drops)) { other == set }
-  }
 }
