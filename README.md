@@ -2,7 +2,7 @@
 
 A hexagonal sum puzzle for people who enjoy cross sums. Give each chamber of the nest an ant that holds one to six drops of nectar. A clue at a tunnel's mouth adds up the ants that it points at, but an ant with six drops is so swollen that she plugs the way. There are a hundred nests, in four sizes.
 
-Choose a chamber, and then a number. **Notes** switches to pencil notes. Press a clue to light its tunnel and open the combinations that it still allows, and press a combination to strike it out. **Hint** points out a mistake, or else names the clues that give the next step. The **?** button has the rules and the keys.
+Choose a chamber, and then a number. **Notes** switches to pencil notes, and **Pencil in** and **Pencil all** write them for you. Press a clue to light its tunnel and open the combinations that it still allows, and press a combination to strike it out. **Hint** points out a mistake, or else names the clues that give the next step. The **?** button has the rules and the keys.
 
 The page is written in Stet, whose pages are experimental. It has only been tried in Chromium. It needs Node 22.15 or later to build.
 
@@ -27,7 +27,7 @@ A clue *allows* a number in a chamber if some filling of its tunnel puts the num
 - Neither writes a number. Their notes are ordinary notes, and each press is one move. A press that changes nothing is no move, and the page says why.
 - If nothing fits a chamber that the press would write in, it writes nothing anywhere. The page selects the first such chamber in reading order, and says that some mark or strike must be wrong.
 - **Show what fits** dims the pad's numbers that don't fit the selected chamber, disregarding its own number and notes. They can still be written. The switch starts off, is remembered across nests, tabs and reloads, and is no move.
-- When no number or note is wrong, Hint points out a struck combination that the answer uses, opens its clue's list, and offers to restore it. Other hints disregard strikes.
+- When no number or note is wrong, Hint points out a struck combination that the answer uses, opens its clue's list, and offers to restore it. Other hints disregard strikes. A solved nest has no hint, whatever is struck out.
 - A hint lights every clue that it names, with its tunnel. The selected chamber's other tunnels are tinted more softly.
 
 Where the brief is silent, these were decided.
@@ -37,6 +37,7 @@ Where the brief is silent, these were decided.
 - Only numbers turn a clue green or red. A combination that's struck out by hand stays in the list with a line through it. A strike drops nothing from any list.
 - A tunnel is lit or tinted only as far as its first six. While its first chamber is empty, its line says where that six is, unless she's last and so plugs nothing.
 - Each note keeps its own place in a chamber, so notes are as large as lets all six fit, however few there are.
+- A 360 by 640 phone shows nest 100, the pad, the pencil buttons and one whole list. A hint, or the reason that a press changed nothing, pushes the list down until the next move or selection.
 - A number hides its chamber's notes until it's erased. A note made in a filled chamber takes the number out.
 - Each nest's marks are saved in the browser, and a nest stays counted as solved if it's cleared. `?nest=40` links to a nest, so a nest never changes its number. The bare address opens, and reloads into, the nest that any tab last wrote in.
 - Undo goes back up to a thousand moves, but not past a reload, a change of nest, or another tab's move in the same nest.
@@ -55,7 +56,11 @@ These hold for every input on which the function returns. They all stop short of
 - A clue is judged met exactly when every way of filling its empty chambers meets it, and broken exactly when none does. If the reason given is a repeat, that's true of the ants that it counts. If it's a wrong sum, that's their sum as far as the first empty chamber (verdict.stet).
 - A sheet is solved exactly when every chamber has a number and every clue is met (sheet.stet).
 - If the solver gives an answer, that answer meets every clue and no other does (solver.stet).
-- A hint points out a mistake exactly when some chamber's number or notes rule out the answer, and it points to such a chamber (hints.stet).
+- What fits a chamber is exactly what the definition above says, both with its own marks and disregarding them (fitting.stet).
+- Pencil in and Pencil all leave exactly what fit before the press, in just the chambers that they should, and change no number or strike. A press gives a reason exactly when it changes nothing, and the reason is true. If it's that nothing fits, it names the first such chamber in the nest's list (pencil.stet).
+- If the player's numbers, notes and strikes are right, they're still right after either press, and neither says that something must be wrong (pencil.stet).
+- A hint points out a wrong mark exactly when some chamber's number or notes rule out the answer, and it points to such a chamber (hints.stet).
+- It points out a strike exactly when the marks are right and the answer uses a struck combination, and it names such a strike. Taking it restores that one, and changes nothing else (hints.stet).
 - Any other hint is about a chamber with no number, and keeps its true one. It settles that chamber, or rules out something that the notes still allow. The clues that it names cross that chamber, and with the player's marks they leave exactly the numbers that it says. Taking it marks those numbers, and changes no other chamber (hints.stet).
 - Making a note leaves the chamber's other notes alone, and erasing a number leaves them all. Striking out a combination changes no mark, and no other strike (sheet.stet).
 - Recording one nest's marks leaves the other nests' marks alone. It counts that nest as solved if the marks solve it, counts no other, and forgets none. The next nest that's offered is another unsolved one, as long as there is one (progress.stet).
@@ -67,14 +72,14 @@ Each nest goes through the solver as it's opened, and one that doesn't come out 
 ## What's only tested
 
 - Each of the hundred numbers leads to the nest that was published under it, with its chambers and clues in the order that saves rely on. A save from the first release still means what it did.
-- Reading a nest from its text, and that no two of a nest's chambers and clues share a place.
+- Reading a nest from its text, that its chambers are listed in reading order, and that no two of its chambers and clues share a place.
 - All hundred nests can be solved without a guess, and by following hints alone.
-- That there's a hint whenever a nest is unfinished, choosing which to give, that it names no clue that it could do without, and taking a mistake out.
+- That there's a hint whenever a nest is unfinished, choosing which to give, that it names no clue that it could do without, and taking a wrong mark out.
 - Choosing which reason to give for a broken clue.
 - On the screen, each clue points at the chambers that it counts. That's measured in Chromium, in two nests that each have all six directions.
 - The page shows each clue's whole list, its color and its reach. That's read back for every clue of one large nest.
-- Numbers, notes, strikes, undo, restarting, reloading and other tabs' moves, which are compared with a plain model over four long games.
-- All else that the page draws and does, including the wording, the ants' sizes, the keys, the browser's storage, two tabs at once and a phone's screen.
+- Numbers, notes, strikes, pencilling, undo, restarting, reloading and other tabs' moves, which are compared with a plain model over six long games. That includes one Undo taking back a whole press.
+- All else that the page draws and does, including the wording, the ants' sizes, which numbers are dimmed and which chambers lit, the keys, the browser's storage, two tabs at once and a phone's screen. The shades themselves were only looked at.
 
 ## The code
 
@@ -85,5 +90,5 @@ The page uses Stet's look, icons, dialog, shortcuts and undo. It leaves out thes
 - Tabs, for a chamber's clues and for the four sizes, since both are better seen side by side.
 - Zoomable, for the nest, since it takes the arrow keys and double clicks. The browser's own pinch works.
 - List keys, since the arrows move over hexagons and not along a list.
-- Toasts, for hints, since a hint has to stay while the player thinks about it.
+- Toasts, for hints and for why a press changed nothing, since those have to stay while the player thinks, and go when the marks change.
 - Shortcuts, for the digits alone, since Shift with a digit types a different character on each keyboard.
