@@ -1,6 +1,6 @@
 import test_tabs { BrowserTab, css, open_blank_tab, open_tab }
 import ./catalog { load }
-import ./helpers { ant_in, enter, select }
+import ./helpers { ant_in, enter, select, strike }
 
 with test_tabs
 
@@ -39,6 +39,17 @@ test "a phone shows the last nest at full width, the pad, the pencil buttons and
   parts = ["h1", ".board", ".numbers", ".actions", ".pencil-tools", "#entry-8"]
   for part in parts { expect is_on_a_phone(tab, css(part)) }
   expect tab.bounding_box(css(".board")).y == board.y
+}
+
+test "on a phone, a hint about a strike leaves room for a row of its list" {
+  set_time_limit(120s)
+  tab = open_blank_tab()
+  tab.add_touch_screen()
+  tab.resize(360, 640)
+  tab.visit("/?nest=100")
+  strike(tab, "9 east", "3 6")
+  tab.click("Hint")
+  expect is_on_a_phone(tab, "Restore it") and is_on_a_phone(tab, css(".entry.traced .combinations"))
 }
 
 test "on a phone, three notes take up most of their chamber's width, and stay inside it" {

@@ -12,3 +12,8 @@ p {
   flex: 1;
   margin: 0;
 }
+
+@media (max-width: 54rem) {
+  .hint { padding: 0.3rem 0.6rem; font-size: 0.85rem; }
+  button { min-height: 2.25rem; font-size: inherit; }
+}
