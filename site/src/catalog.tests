@@ -20,6 +20,11 @@ test "no chamber or clue shares a place, and each nest is its level's size" {
   expect nest.chambers.map(place => place.ring()).max() == level_of(number).radius
 }
 
+test "each nest lists its chambers in reading order" {
+  chambers = load(each(1..=nest_count)).nest.chambers
+  expect chambers == chambers.sorted_by(place => (place.r, place.q))
+}
+
 test "no nest is offered twice" {
   expect Set.of(Level.all.flat_map(level => file_of(level).lines())).size == nest_count
 }
