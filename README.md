@@ -2,7 +2,7 @@
 
 A hexagonal sum puzzle for people who enjoy cross sums. Give each chamber of the nest an ant that holds one to six drops of nectar. A clue at a tunnel's mouth adds up the ants that it points at, but an ant with six drops is so swollen that she plugs the way. There are a hundred nests, in four sizes.
 
-Choose a chamber, and then a number. **Notes** switches to pencil notes, and **Pencil in** and **Pencil all** write them for you. Press a clue to light its tunnel and open the combinations that it still allows, and press a combination to strike it out. **Hint** points out a mistake, or else names the clues that give the next step. The **?** button has the rules and the keys.
+Choose a chamber, and then a number. **Notes** switches to pencil notes, and **Pencil in** and **Pencil all** write them for you. Entering a number rubs out its stale notes. Press a clue to light its tunnel and open the combinations that it still allows, and press a combination to strike it out. **Hint** points out a mistake, or else names the clues that give the next step. The **?** button has the rules and the keys.
 
 The page is written in Stet, whose pages are experimental. It has only been tried in Chromium. It needs Node 22.15 or later to build.
 
@@ -19,6 +19,8 @@ The page is written in Stet, whose pages are experimental. It has only been trie
 4. While the player's own numbers, notes and strikes are right, nothing that the page does to their notes rules out a chamber's true number.
 5. Pencilling leaves every number that fits and no other, and one Undo puts back exactly what was there.
 6. Existing saves open with all their marks.
+7. Entering a number and rubbing out its notes are one move, and one Undo puts back exactly what was there.
+8. Entering a number adds no note, and changes no note of a different number, no other chamber's number and no strike.
 
 A clue *allows* a number in a chamber if some filling of its tunnel puts the number there, meets the clue, agrees with that tunnel's numbers and notes, and uses no combination that's struck out from that clue. A number *fits* if every clue that crosses the chamber allows it. Each clue is judged alone.
 
@@ -30,13 +32,20 @@ A clue *allows* a number in a chamber if some filling of its tunnel puts the num
 - When no number or note is wrong, Hint points out a struck combination that the answer uses, opens its clue's list, and offers to restore it. Other hints disregard strikes. A solved nest has no hint, whatever is struck out.
 - A hint lights every clue that it names, with its tunnel. The selected chamber's other tunnels are tinted more softly.
 
+**Entering a number** rubs that number out of the notes of the other chambers in its tunnels, whether it comes from the pad, a key or a hint's Fill it in, and also when it replaces another. A line of chambers with no clue is no tunnel.
+
+- A chamber's only note stays, and so do notes that are hidden under a number. A chamber that's left with one note gets no number.
+- **A note also stays if it still fits,** judged with the new number in and nothing yet rubbed out. That takes a tunnel where a six could keep one of the two from being counted. The ticket doesn't make this exception, but rule 4 needs it: the middle row of nest 6 is 4 6 4, so entering one 4 mustn't rub out the other. The page doesn't look at the answer to decide, since each note that stayed would then give a chamber away.
+- Pressing the number that a chamber already has is no move, and rubs nothing out.
+- Erasing or replacing a number doesn't bring the notes back. Undo does.
+
 Where the brief is silent, these were decided.
 
 - The player's marks include their notes, so a chamber with notes is taken to hold one of them, and its first note narrows the lists at once. Only the marks in a clue's own tunnel affect its list.
 - A tunnel with no six is counted to its end. A line of chambers with no clue has no rule, and may have repeats. A tunnel may have a clue at each end.
 - Only numbers turn a clue green or red. A combination that's struck out by hand stays in the list with a line through it. A strike drops nothing from any list.
 - A tunnel is lit or tinted only as far as its first six. While its first chamber is empty, its line says where that six is, unless she's last and so plugs nothing.
-- Each note keeps its own place in a chamber, so notes are as large as lets all six fit, however few there are.
+- Each note keeps its own place in a chamber, however few there are. On a phone, held either way, and in any window up to 864 pixels wide, notes are as large as lets all six fit. On a wide screen they're no larger than the clues' totals.
 - A 360 by 640 phone shows nest 100, the pad, the pencil buttons and one whole list. A hint, or the reason that a press changed nothing, pushes the list down until the next move or selection.
 - A number hides its chamber's notes until it's erased. A note made in a filled chamber takes the number out.
 - Each nest's marks are saved in the browser, and a nest stays counted as solved if it's cleared. `?nest=40` links to a nest, so a nest never changes its number. The bare address opens, and reloads into, the nest that any tab last wrote in.
