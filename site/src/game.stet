@@ -4,6 +4,7 @@ import storage
 import extra/undo { History }
 import ./catalog { NestNumber, load }
 import ./drops { Drops }
+import ./entering { enter_number }
 import ./hints { Hint, find_hint }
 import ./nest { Clue }
 import ./pencil { Refusal }
@@ -104,8 +105,8 @@ pub fn write(drops: Drops) {
 }
 
 fn fill(drops: Drops) {
-  chamber = @selected
-  change(it => it.marks[chamber].number = drops)
+  (played_nest, chamber) = (@nest, @selected)
+  change(it => enter_number(played_nest, edit it, chamber, drops))
 }
 
 pub fn toggle_note(drops: Drops) {

@@ -83,3 +83,7 @@ pub fn Nest.clues_through(self, chamber: Size) -> List<Clue> {
 
   @clues.filter(clue => clue.chambers.has(chamber))
 }
+
+pub fn Nest.has_tunnel_through(self, chamber: Size, other: Size) -> Bool {
+  @clues.any(clue => clue.chambers.has(chamber) and clue.chambers.has(other))
+}

@@ -92,6 +92,17 @@ fn PlainSheet.pencil(edit self, chambers: [Size]) {
   }
 }
 
+fn PlainSheet.write(edit self, chamber: Chamber, drops: Drops) {
+  if @numbers[chamber] == drops { return }
+  @numbers[chamber] = drops
+  in_its_tunnels: List<Size> = if chamber == 0 { [1, 2, 3, 6] } else { [0, 3, 5] }
+  stale = in_its_tunnels.filter(other => {
+    @numbers[other] is none and @notes_in(other).size > 1 and not @fitting(other).has(drops)
+  })
+
+  for other in stale { _ = @notes.swap_remove((other, drops)) }
+}
+
 // Every version of the first nest that Undo and Redo can reach, and which of them is showing.
 data PlainGame { versions: List<PlainSheet> = [PlainSheet {}], now: Int = 0 }
 
@@ -101,7 +112,7 @@ fn PlainGame.play(edit self, tab: BrowserTab, move: Move) {
   match move {
     :write(chamber, drops) => {
       enter(tab, chamber, drops)
-      sheet.numbers[chamber] = drops
+      sheet.write(chamber, drops)
     }
     :pencil(chamber, drops) => {
       note(tab, chamber, [drops])
@@ -161,7 +172,7 @@ fn PlainGame.play(edit self, tab: BrowserTab, move: Move) {
       enter(other, chamber, drops)
       other.close()
       if nest != 1 or sheet.numbers[chamber] == drops { return }
-      sheet.numbers[chamber] = drops
+      sheet.write(chamber, drops)
       self = PlainGame { versions: [sheet] }
     }
   }

@@ -1,13 +1,11 @@
 import test_tabs { BrowserTab, css, open_tab }
-import ./helpers { ant_in, enter, note, notes_in, select, selection, strike }
+import ./helpers {
+  all_notes, ant_in, enter, first_notes, note, notes_in, select, selection, strike,
+}
 
 with test_tabs
 
-fn all_notes(tab: BrowserTab) -> List<Text> { List.filled_by(7, chamber => notes_in(tab, chamber)) }
-
 fn refusal_text(tab: BrowserTab) -> Text { tab.texts(css("[role=status] .refusal")).join("") }
-
-const first_notes: List<Text> = ["345", "45", "23456", "123456", "45", "1234", "4"]
 
 test "Pencil all is one move that's saved, and a second press is none" {
   tab = open_tab("/")
@@ -165,5 +163,5 @@ test "the keys still work while the switch has the focus" {
   tab = open_tab("/")
   tab.click("Show what fits")
   for key in ["p", "5", "ctrl+z", "right", "4"] { tab.press(key) }
-  expect notes_in(tab, 0) == "345" and ant_in(tab, 1) == "4"
+  expect notes_in(tab, 0) == "35" and ant_in(tab, 1) == "4"
 }
