@@ -154,7 +154,8 @@ pub fn ask_for_hint() {
 pub fn follow_hint() {
   catch_up()
   taken = @hint else return
-  change(it => taken.follow(edit it))
+  played_nest = @nest
+  change(it => taken.follow(played_nest, edit it))
 }
 
 pub fn undo() {

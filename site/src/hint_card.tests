@@ -15,6 +15,17 @@ test "a hint names its clue, and writes nothing until it's taken" {
   expect ant_in(tab, 1) == "4" and hint_text(tab) == ""
 }
 
+test "Fill it in rubs out its number's notes, in the same move" {
+  tab = open_tab("/")
+  note(tab, 4, [4, 5])
+  note(tab, 5, [1, 4])
+  tab.click("Hint")
+  tab.click("Fill it in")
+  expect ant_in(tab, 6) == "4" and notes_in(tab, 4) == "5" and notes_in(tab, 5) == "1"
+  tab.click("Undo")
+  expect ant_in(tab, 6) == "" and notes_in(tab, 4) == "45" and notes_in(tab, 5) == "14"
+}
+
 test "a hint names each clue that it needs" {
   // The 9 southwest ends in 4, 5 or 6, and the 5 west starts with 1, 2, 3 or 4.
   tab = open_tab("/")

@@ -2,6 +2,7 @@
 import ./catalog { Puzzle }
 import ./combinations { is_made_of, leaves_a_choice, obeys }
 import ./drops { DropSet, Drops }
+import ./entering { enter_number }
 import ./fitting { strikes_are_right }
 import ./nest { Clue, Nest }
 import ./sheet { Sheet, Strike }
@@ -169,10 +170,15 @@ fn left_by(clues: [Clue], chamber: Size, options: [DropSet]) -> DropSet {
   left
 }
 
-pub fn Hint.follow(self, edit sheet: Sheet) {
-  // Taking a hint writes just what it says, and in its own chamber alone.
+pub fn Hint.follow(self, nest: Nest, edit sheet: Sheet) {
+  require @chamber < sheet.marks.size == nest.chambers.size
+
+  // Taking a hint writes just what it says, and only filling in a number changes other chambers.
   claim sheet.marks.size == old sheet.marks.size
-  claim every other, kept in old sheet.marks { other == @chamber or sheet.marks[other] == kept }
+  claim if not (@advice is :deduce(step) and step.left.sole() is not none) {
+    every other, kept in old sheet.marks { other == @chamber or sheet.marks[other] == kept }
+  }
+
   claim if @advice is :deduce(step)
       and not step.left.is_empty()
       and old sheet.marks[@chamber].number is none {
@@ -188,11 +194,11 @@ pub fn Hint.follow(self, edit sheet: Sheet) {
     sheet.strikes == old sheet.strikes
   }
 
-  edit mark = sheet.marks[@chamber]
   match @advice {
-    :wrong_number(_) | :wrong_notes => mark.erase()
+    :wrong_number(_) | :wrong_notes => sheet.marks[@chamber].erase()
     :wrong_strike(strike) => sheet.strikes.retain(other => other != strike)
-    :deduce(step) if step.left.count() == 1 => mark.number = step.left.sole()
-    :deduce(step) => mark.notes = step.left
+    :deduce(step) if step.left.sole() is some(drops) =>
+      enter_number(nest, edit sheet, @chamber, drops)
+    :deduce(step) => sheet.marks[@chamber].notes = step.left
   }
 }
