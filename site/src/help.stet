@@ -31,6 +31,9 @@ pub view Help(on.close) {
           "Press a clue or a chamber to see the combinations that your numbers and notes still allow."
         </p>
         <p>"A clue turns green when it's met, and red when your numbers make it impossible."</p>
+        <p>
+          "Entering a number rubs it out of the notes in its tunnels, and Undo brings them back. A chamber's only note stays, and so does one that still fits, since a number may repeat behind a six."
+        </p>
         <p>"Every nest has one answer, and none needs a guess."</p>
       </section>
       <section>

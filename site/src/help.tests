@@ -22,3 +22,9 @@ test "the help explains the pencil work, lists its keys, and warns about Shift" 
   for label in ["Pencil in", "Pencil all"] { expect tab.has_text(css("dialog .shortcuts"), label) }
   expect tab.has_text(css("dialog"), "not on every keyboard")
 }
+
+test "the help says that entering a number rubs out its notes" {
+  tab = open_tab("/")
+  tab.click("How to play")
+  expect tab.has_text(css("dialog"), "Entering a number rubs it out of the notes in its tunnels")
+}
