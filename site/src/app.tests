@@ -64,6 +64,25 @@ test "on a phone, three notes take up most of their chamber's width, and stay in
   expect notes[..3].sum(box => box.width) > 0.8 * rim.width
 }
 
+test "notes are no larger than the totals on a wide screen, and stay large on a phone" {
+  set_time_limit(120s)
+  tab = open_tab("/?nest={each(1, 100)}")
+  tab.click("Pencil in")
+  for (width, height) in [(1280, 800), (900, 700), (1920, 400)] {
+    tab.resize(width, height)
+    expect note_to_total_ratio(tab) <= 1.0
+  }
+
+  for (width, height) in [(360, 640), (932, 430)] {
+    tab.resize(width, height)
+    expect note_to_total_ratio(tab) > 1.2
+  }
+}
+
+fn note_to_total_ratio(tab: BrowserTab) -> F64 {
+  tab.bounding_boxes(css(".note"))[0].height / tab.bounding_box(css("#clue-0 text")).height
+}
+
 test "the keys still work after the focused button is disabled or removed" {
   tab = open_tab("/")
   enter(tab, 6, 1)

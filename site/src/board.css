@@ -72,6 +72,12 @@ polygon {
   text-anchor: middle;
 }
 
+/* On a wide screen, notes give way to the clues' totals. A phone on its side can be over 54rem
+   wide, so up to 60rem the screen has to be tall too. */
+@media (width > 60rem), (width > 54rem) and (height > 30rem) {
+  .note { font-size: 25px; translate: 0 -4px; }
+}
+
 .solved .walls { stroke: var(--honey); }
 .solved .beams { display: none; }
 .solved .crossing { --signpost-edge: var(--hollow); }
