@@ -29,7 +29,9 @@ pub fn notes_in(tab: BrowserTab, chamber: Int) -> Text {
   tab.texts(css("#chamber-{chamber} .note")).join("")
 }
 
-pub fn all_notes(tab: BrowserTab) -> List<Text> { List.filled_by(7, chamber => notes_in(tab, chamber)) }
+pub fn all_notes(tab: BrowserTab) -> List<Text> {
+  List.filled_by(7, chamber => notes_in(tab, chamber))
+}
 
 // What Pencil all writes in the first nest.
 pub const first_notes: List<Text> = ["345", "45", "23456", "123456", "45", "1234", "4"]

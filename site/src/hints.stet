@@ -2,7 +2,7 @@
 import ./catalog { Puzzle }
 import ./combinations { is_made_of, leaves_a_choice, obeys }
 import ./drops { DropSet, Drops }
-import ./entering { enter_number }
+import ./entering { enter_number, is_entry }
 import ./fitting { strikes_are_right }
 import ./nest { Clue, Nest }
 import ./sheet { Sheet, Strike }
@@ -175,7 +175,11 @@ pub fn Hint.follow(self, nest: Nest, edit sheet: Sheet) {
 
   // Taking a hint writes just what it says, and only filling in a number changes other chambers.
   claim sheet.marks.size == old sheet.marks.size
-  claim if not (@advice is :deduce(step) and step.left.sole() is not none) {
+  claim if @advice is :deduce(step)
+      and step.left.sole() is some(drops)
+      and old sheet.marks[@chamber].number != drops {
+    is_entry(nest, old sheet, sheet, @chamber, drops)
+  } else {
     every other, kept in old sheet.marks { other == @chamber or sheet.marks[other] == kept }
   }
 
