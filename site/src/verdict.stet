@@ -105,6 +105,8 @@ proof fn a_counted_gap_can_be_filled_wrongly(numbers: [Drops?], gap: Size, total
 
   low: [Drops] = numbers.map(number => number else 1)
   high: [Drops] = low[..gap] + [2] + low[gap + 1..]
+
+  // Both agree with the player's numbers, so either can serve as the wrong filling.
   prove completes(low, numbers) and completes(high, numbers)
 
   // Neither is a six, so both fillings are counted equally far, and their sums differ by one.
