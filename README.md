@@ -11,6 +11,10 @@ The page is written in Stet, whose pages are experimental. It has only been trie
     stet prove          # proves the claims
     stet release        # writes the site to site/dist
 
+## An open question
+
+The ticket on rubbing out notes asks for an entered number to go from all of its tunnels. But a number may repeat behind a six, so that would rub out true notes and break rule 4. The page keeps the rule, and leaves a note that still fits. Is that what's wanted?
+
 ## The rules that it keeps
 
 1. A clue includes the first six that it meets, and nothing beyond her.
@@ -68,9 +72,11 @@ These hold for every input on which the function returns. They all stop short of
 - What fits a chamber is exactly what the definition above says, both with its own marks and disregarding them (fitting.stet).
 - Pencil in and Pencil all leave exactly what fit before the press, in just the chambers that they should, and change no number or strike. A press gives a reason exactly when it changes nothing, and the reason is true. If it's that nothing fits, it names the first such chamber in the nest's list (pencil.stet).
 - If the player's numbers, notes and strikes are right, they're still right after either press, and neither says that something must be wrong (pencil.stet).
+- Entering a number writes it, rubs out exactly the notes that the rules above say, and changes nothing else. So it keeps rule 8, and leaves no chamber blank. Entering a chamber's own number again changes nothing (entering.stet).
+- If the player's numbers, notes and strikes are right with the new number in, they're still right after the rubbing out. A repeat in a tunnel never fits unless the marks allow a six in front of at least one of the two (entering.stet).
 - A hint points out a wrong mark exactly when some chamber's number or notes rule out the answer, and it points to such a chamber (hints.stet).
 - It points out a strike exactly when the marks are right and the answer uses a struck combination, and it names such a strike. Taking it restores that one, and changes nothing else (hints.stet).
-- Any other hint is about a chamber with no number, and keeps its true one. It settles that chamber, or rules out something that the notes still allow. The clues that it names cross that chamber, and with the player's marks they leave exactly the numbers that it says. Taking it marks those numbers, and changes no other chamber (hints.stet).
+- Any other hint is about a chamber with no number, and keeps its true one. It settles that chamber, or rules out something that the notes still allow. The clues that it names cross that chamber, and with the player's marks they leave exactly the numbers that it says. Taking it marks those numbers. Fill it in rubs out just what entering that number would, and no other hint changes another chamber (hints.stet).
 - Making a note leaves the chamber's other notes alone, and erasing a number leaves them all. Striking out a combination changes no mark, and no other strike (sheet.stet).
 - Recording one nest's marks leaves the other nests' marks alone. It counts that nest as solved if the marks solve it, counts no other, and forgets none. The next nest that's offered is another unsolved one, as long as there is one (progress.stet).
 
@@ -87,8 +93,8 @@ Each nest goes through the solver as it's opened, and one that doesn't come out 
 - Choosing which reason to give for a broken clue.
 - On the screen, each clue points at the chambers that it counts. That's measured in Chromium, in two nests that each have all six directions.
 - The page shows each clue's whole list, its color and its reach. That's read back for every clue of one large nest.
-- Numbers, notes, strikes, pencilling, undo, restarting, reloading and other tabs' moves, which are compared with a plain model over six long games. That includes one Undo taking back a whole press.
-- All else that the page draws and does, including the wording, the ants' sizes, which numbers are dimmed and which chambers lit, the keys, the browser's storage, two tabs at once and a phone's screen. The shades themselves were only looked at.
+- Numbers, notes, strikes, pencilling, rubbing out, undo, restarting, reloading and other tabs' moves, which are compared with a plain model over six long games. That includes one Undo taking back a whole press. Other tests have one Undo bring back the notes that a number rubbed out.
+- All else that the page draws and does, including the wording, the sizes of ants and notes, which numbers are dimmed and which chambers lit, the keys, the browser's storage, two tabs at once and a phone's screen. The shades themselves were only looked at.
 
 ## The code
 
