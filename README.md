@@ -61,24 +61,40 @@ Where the brief is silent, these were decided.
 
 ## What's proved
 
-These hold for every input on which the function returns. They all stop short of the page: no claim says what it draws, or which values it passes to these functions.
+The proofs cover the code that works out the puzzle's rules, whenever it gives an answer. They stop short of the page. The buttons and keys, the drawing, Undo and saving in the browser are only tested. That includes rules 6 and 7, and the Undo in rule 5.
 
-- A clue's tunnel is the straight, unbroken run of chambers from its mouth, and ends only at solid earth (nest.stet). Each direction's angle agrees with the way that it steps across the grid (hex.stet).
-- The test of whether a tunnel meets its clue follows rules 1 and 2, and nothing behind a six can change its answer (tunnel.stet).
-- Rule 3, both ways: a combination is in the list, once, exactly when some way of filling the tunnel gives it, meets the clue, and agrees with the player's numbers and notes. The tunnel can be of any length (combinations.stet, sheet.stet).
-- A clue is judged met exactly when every way of filling its empty chambers meets it, and broken exactly when none does. If the reason given is a repeat, that's true of the ants that it counts. If it's a wrong sum, that's their sum as far as the first empty chamber (verdict.stet).
-- A sheet is solved exactly when every chamber has a number and every clue is met (sheet.stet).
+Here, *marks* are the numbers and the notes that show. They're *right* if they leave every chamber its true number, whatever notes are hidden under a number. Strikes are right if the answer uses no struck combination.
+
+**Clues and answers**
+
+- A clue's tunnel runs straight from its mouth, skips no chamber, and ends where the chambers do (nest.stet). The angle that's given for each direction is the way that it counts (hex.stet).
+- Whether a tunnel meets its clue is decided by rules 1 and 2, and nothing behind a six can change that (tunnel.stet).
+- Rule 3, both ways: a combination is in the list, once, exactly when some way of filling the tunnel gives it, meets the clue, and agrees with that tunnel's marks (combinations.stet, sheet.stet).
+- Going by numbers alone, a clue is judged met exactly when every way of finishing its tunnel meets it, and broken exactly when none does. If it's said to count a number twice, it does. If it's said to have a wrong sum, that's the sum as far as the first six or the first chamber with no number (verdict.stet).
+- A nest is solved exactly when every chamber has a number and every clue is met (sheet.stet).
 - If the solver gives an answer, that answer meets every clue and no other does (solver.stet).
-- What fits a chamber is exactly what the definition above says, both with its own marks and disregarding them (fitting.stet).
-- Pencil in and Pencil all leave exactly what fit before the press, in just the chambers that they should, and change no number or strike. A press gives a reason exactly when it changes nothing, and the reason is true. If it's that nothing fits, it names the first such chamber in the nest's list (pencil.stet).
-- If the player's numbers, notes and strikes are right, they're still right after either press, and neither says that something must be wrong (pencil.stet).
-- Entering a number writes it, rubs out exactly the notes that the rules above say, and changes nothing else. So it keeps rule 8, and leaves no chamber blank. Entering a chamber's own number again changes nothing (entering.stet).
-- If the player's numbers, notes and strikes are right with the new number in, they're still right after the rubbing out. A repeat in a tunnel never fits unless the marks allow a six in front of at least one of the two (entering.stet).
-- A hint points out a wrong mark exactly when some chamber's number or notes rule out the answer, and it points to such a chamber (hints.stet).
-- It points out a strike exactly when the marks are right and the answer uses a struck combination, and it names such a strike. Taking it restores that one, and changes nothing else (hints.stet).
-- Any other hint is about a chamber with no number, and keeps its true one. It settles that chamber, or rules out something that the notes still allow. The clues that it names cross that chamber, and with the player's marks they leave exactly the numbers that it says. Taking it marks those numbers. Fill it in rubs out just what entering that number would, and no other hint changes another chamber (hints.stet).
+
+**Pencilling and entering**
+
+- The numbers that are found to fit a chamber are exactly those that *fit*, as defined above. That also holds when its own marks are disregarded, as for Show what fits (fitting.stet).
+- Pencil in and Pencil all note exactly what fit before the press, in just the chambers described above, and change no number or strike (pencil.stet).
+- A pencil press gives a reason exactly when it changes nothing, and the reason is true. If it's that nothing fits, it names the first such chamber that it would have written in. That "first" means reading order is only tested (pencil.stet).
+- Entering a number writes it, rubs out exactly the notes described above, and changes nothing else. So it keeps rule 8, and never takes a chamber's last note. Entering a chamber's own number again changes nothing (entering.stet).
+- A repeat in a tunnel never fits unless the marks allow a six in front of at least one of the two (entering.stet).
+- Rule 4: right marks and strikes are still right after a pencil press, which then never says that something must be wrong. If they're right with a new number in, they're still right after its notes are rubbed out. A wrong number can rub out true notes, and correcting it doesn't bring them back (pencil.stet, entering.stet).
 - Making a note leaves the chamber's other notes alone, and erasing a number leaves them all. Striking out a combination changes no mark, and no other strike (sheet.stet).
-- Recording one nest's marks leaves the other nests' marks alone. It counts that nest as solved if the marks solve it, counts no other, and forgets none. The next nest that's offered is another unsolved one, as long as there is one (progress.stet).
+
+**Hints** (hints.stet)
+
+- A hint points out a wrong mark exactly when there is one, and the chamber that it names has one.
+- It points out a strike exactly when the marks are right and a strike is wrong, and it names a wrong one. Taking the hint restores that combination, and changes nothing else.
+- Any other hint is about a chamber with no number. It settles that chamber, or rules out something that the notes still allow, and it never rules out the true number. The clues that it names cross that chamber, and with the marks they leave exactly the numbers that it says.
+- Taking such a hint leaves just those numbers in the chamber. If it enters a number, it rubs out just what entering that number by hand would. No other hint changes another chamber.
+
+**Progress** (progress.stet)
+
+- In the record that's handed to the browser to save, a move in one nest leaves the other nests alone. It counts that nest as solved if its numbers solve it, counts no other, and forgets none. Saved moves can still be lost, in the ways listed above.
+- The next nest that's offered is another unsolved one, as long as there is one.
 
 ## What's checked as the page runs
 
@@ -89,7 +105,7 @@ Each nest goes through the solver as it's opened, and one that doesn't come out 
 - Each of the hundred numbers leads to the nest that was published under it, with its chambers and clues in the order that saves rely on. A save from the first release still means what it did.
 - Reading a nest from its text, that its chambers are listed in reading order, and that no two of its chambers and clues share a place.
 - All hundred nests can be solved without a guess, and by following hints alone.
-- That there's a hint whenever a nest is unfinished, choosing which to give, that it names no clue that it could do without, and taking a wrong mark out.
+- That there's a hint whenever a nest is unfinished, choosing which to give, that it names no clue that it could do without, that Fill it in writes a number and not a single note, and taking a wrong mark out.
 - Choosing which reason to give for a broken clue.
 - On the screen, each clue points at the chambers that it counts. That's measured in Chromium, in two nests that each have all six directions.
 - The page shows each clue's whole list, its color and its reach. That's read back for every clue of one large nest.
