@@ -1,5 +1,7 @@
+import random
 import test_tabs { css, open_tab }
-import ./helpers { all_notes, ant_in, enter, first_notes, note, select }
+import ./catalog { load }
+import ./helpers { all_notes, ant_in, enter, first_notes, note, notes_in, select }
 
 const notes_with_a_5: List<Text> = ["", "4", "2346", "12346", "45", "1234", "4"]
 
@@ -40,4 +42,24 @@ test "no note comes back after a later move, unless that's undone" with test_tab
   enter(tab, 0, 5)
   expect all_notes(tab)
     == if is_undone { notes_with_a_5 } else { ["", "5", "236", "236", "45", "", "4"] }
+}
+
+test "a player who corrects each slip at once has the same marks as one who makes none"
+    with test_tabs {
+  set_time_limit(120s)
+  number = each(1, 6, 8)
+  var rng = random.new(number)
+  (careful, hasty) = (open_tab("/?nest={number}"), open_tab("/?nest={number}", browser: "other"))
+  for tab in [careful, hasty] { tab.press("a") }
+  for chamber, answer in load(number).answer {
+    for tab in [careful, hasty] { select(tab, chamber) }
+    for _ in 0..=rng.below(3) { hasty.press("{1 + rng.below(6)}") }
+    match rng.below(3) {
+      0 => hasty.press("backspace")
+      1 => hasty.press("shift+{notes_in(careful, chamber).first_bytes(1)}")
+      else => for tab in [careful, hasty] { tab.press("{answer}") }
+    }
+
+    expect hasty.stored(:local, "honeypot-tunnels") == careful.stored(:local, "honeypot-tunnels")
+  }
 }

@@ -92,30 +92,53 @@ fn PlainSheet.pencil(edit self, chambers: [Size]) {
   }
 }
 
-fn PlainSheet.write(edit self, chamber: Chamber, drops: Drops) {
-  if @numbers[chamber] == drops { return }
+// A move that entered a number, and the notes that it rubbed out.
+data PlainEntry { chamber: Chamber, rubbed: List<(Int, Drops)> }
+
+fn PlainSheet.correct(edit self, chamber: Chamber, last_move: PlainEntry?) {
+  if last_move is some(entry) and entry.chamber == chamber {
+    for lost in entry.rubbed { _ = @notes.add(lost) }
+  }
+}
+
+fn PlainSheet.write(edit self, chamber: Chamber, drops: Drops) -> PlainEntry {
   @numbers[chamber] = drops
   in_its_tunnels: List<Size> = if chamber == 0 { [1, 2, 3, 6] } else { [0, 3, 5] }
   stale = in_its_tunnels.filter(other => {
     @numbers[other] is none and @notes_in(other).size > 1 and not @fitting(other).has(drops)
   })
 
-  for other in stale { _ = @notes.swap_remove((other, drops)) }
+  var rubbed = List<(Int, Drops)>()
+  for other in stale {
+    if @notes.has((other, drops)) { rubbed.push((other, drops)) }
+    _ = @notes.swap_remove((other, drops))
+  }
+
+  PlainEntry { chamber, rubbed }
 }
 
 // Every version of the first nest that Undo and Redo can reach, and which of them is showing.
-data PlainGame { versions: List<PlainSheet> = [PlainSheet {}], now: Int = 0 }
+// `entries` has the move that led to each, if that entered a number.
+data PlainGame {
+  versions: List<PlainSheet> = [PlainSheet {}],
+  entries: List<PlainEntry?> = [none],
+  now: Int = 0,
+}
 
 // Makes the move both on the page and in the model.
 fn PlainGame.play(edit self, tab: BrowserTab, move: Move) {
   var sheet = copy @versions[@now]
+  var entry: PlainEntry? = none
   match move {
     :write(chamber, drops) => {
       enter(tab, chamber, drops)
-      sheet.write(chamber, drops)
+      if sheet.numbers[chamber] == drops { return }
+      sheet.correct(chamber, @entries[@now])
+      entry = sheet.write(chamber, drops)
     }
     :pencil(chamber, drops) => {
       note(tab, chamber, [drops])
+      sheet.correct(chamber, @entries[@now])
       is_new = sheet.notes.add((chamber, drops))
       if not is_new and sheet.numbers[chamber] is none {
         _ = sheet.notes.swap_remove((chamber, drops))
@@ -138,6 +161,7 @@ fn PlainGame.play(edit self, tab: BrowserTab, move: Move) {
     :erase(chamber) => {
       select(tab, chamber)
       tab.click("Erase")
+      sheet.correct(chamber, @entries[@now])
       if sheet.numbers[chamber].take() is none { sheet.notes.retain(it => it.0 != chamber) }
     }
     :strike(chamber, choice) => {
@@ -172,7 +196,7 @@ fn PlainGame.play(edit self, tab: BrowserTab, move: Move) {
       enter(other, chamber, drops)
       other.close()
       if nest != 1 or sheet.numbers[chamber] == drops { return }
-      sheet.write(chamber, drops)
+      _ = sheet.write(chamber, drops)
       self = PlainGame { versions: [sheet] }
     }
   }
@@ -181,6 +205,8 @@ fn PlainGame.play(edit self, tab: BrowserTab, move: Move) {
     @now += 1
     @versions.truncate(@now)
     @versions.push(sheet)
+    @entries.truncate(@now)
+    @entries.push(entry)
   }
 }
 
@@ -226,6 +252,26 @@ test "marks, strikes, pencilling, undo, reloading and other tabs agree with a pl
   tab = open_tab("/")
   for _ in 0..60 {
     model.play(tab, any_move(edit rng))
+    model.compare(tab)
+  }
+}
+
+// Those games seldom correct a number, so these do little else.
+test "corrections agree with the plain model, whatever comes between them and the entry" {
+  set_time_limit(120s)
+  var rng = random.new(each(1..=3)), model = PlainGame {}
+  tab = open_tab("/")
+  for _ in 0..8 {
+    chamber = rng.below(2)
+    var moves: List<Move> = [:restart, :pencil_all]
+    for _ in 0..2 {
+      moves.push(:write(chamber, 3 + rng.below(3)))
+      if rng.below(2) == 0 { moves.push(any_move(edit rng)) }
+      if rng.below(3) == 0 { moves.push(:undo) }
+    }
+
+    moves.push(if rng.below(2) == 0 { :erase(chamber) } else { :pencil(chamber, 4) })
+    for move in moves { model.play(tab, move) }
     model.compare(tab)
   }
 }
