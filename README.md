@@ -24,7 +24,9 @@ The ticket on rubbing out notes asks for an entered number to go from all of its
 5. Pencilling leaves every number that fits and no other, and one Undo puts back exactly what was there.
 6. Existing saves open with all their marks.
 7. Entering a number and rubbing out its notes are one move, and one Undo puts back exactly what was there.
-8. Entering a number adds no note, and changes no note of a different number, no other chamber's number and no strike.
+8. Entering a number adds no note, and changes no note of a different number, no other chamber's number and no strike. The one exception is the notes that a correction brings back.
+9. Correcting the number that has just been entered leaves no note missing because of the slip. Which notes come back never depends on the nest's answer.
+10. A correction is one move, and one Undo puts back exactly what was there.
 
 A clue *allows* a number in a chamber if some filling of its tunnel puts the number there, meets the clue, agrees with that tunnel's numbers and notes, and uses no combination that's struck out from that clue. A number *fits* if every clue that crosses the chamber allows it. Each clue is judged alone.
 
@@ -41,7 +43,12 @@ A clue *allows* a number in a chamber if some filling of its tunnel puts the num
 - A chamber's only note stays, and so do notes that are hidden under a number. A chamber that's left with one note gets no number.
 - **A note also stays if it still fits,** judged with the new number in and nothing yet rubbed out. That takes a tunnel where a six could keep one of the two from being counted. The ticket doesn't make this exception, but rule 4 needs it: the middle row of nest 6 is 4 6 4, so entering one 4 mustn't rub out the other. The page doesn't look at the answer to decide, since each note that stayed would then give a chamber away.
 - Pressing the number that a chamber already has is no move, and rubs nothing out.
-- Erasing or replacing a number doesn't bring the notes back. Undo does.
+
+**Correcting a number** is replacing it or taking it out while its entry is the move that Undo would take back. That first brings back the notes that the entry rubbed out.
+
+- Taking it out means Erase, a note in its chamber, or a hint's Take it out.
+- A new number then rubs out its own notes as usual, and can be corrected in turn.
+- Otherwise, replacing a number or taking it out brings no note back. So it's too late after another move, unless that's undone, and after a reload, a change of nest or another tab's move in the same nest.
 
 Where the brief is silent, these were decided.
 
@@ -61,7 +68,7 @@ Where the brief is silent, these were decided.
 
 ## What's proved
 
-The proofs cover the code that works out the puzzle's rules, whenever it gives an answer. They stop short of the page. The buttons and keys, the drawing, Undo and saving in the browser are only tested. That includes rules 6 and 7, and the Undo in rule 5.
+The proofs cover the code that works out the puzzle's rules, whenever it gives an answer. They stop short of the page. The buttons and keys, the drawing, Undo and saving in the browser are only tested. That includes rules 6, 7 and 10, and the Undo in rule 5.
 
 Here, *marks* are the numbers and the notes that show. They're *right* if they leave every chamber its true number, whatever notes are hidden under a number. Strikes are right if the answer uses no struck combination.
 
@@ -81,7 +88,8 @@ Here, *marks* are the numbers and the notes that show. They're *right* if they l
 - A pencil press gives a reason exactly when it changes nothing, and the reason is true. If it's that nothing fits, it names the first such chamber that it would have written in. That "first" means reading order is only tested (pencil.stet).
 - Entering a number writes it, rubs out exactly the notes described above, and changes nothing else. So it keeps rule 8, and never takes a chamber's last note. Entering a chamber's own number again changes nothing (entering.stet).
 - A repeat in a tunnel never fits unless the marks allow a six in front of at least one of the two (entering.stet).
-- Rule 4: right marks and strikes are still right after a pencil press, which then never says that something must be wrong. If they're right with a new number in, they're still right after its notes are rubbed out. A wrong number can rub out true notes, and correcting it doesn't bring them back (pencil.stet, entering.stet).
+- Rule 4: right marks and strikes are still right after a pencil press, which then never says that something must be wrong. If they're right with a new number in, they're still right after its notes are rubbed out. A wrong number can rub out true notes (pencil.stet, entering.stet).
+- Rule 9: given the marks from before an entry, correcting it starts from exactly the notes that the entry started from, even if the entry was itself a correction. If the last move didn't write the chamber's number, no note comes back. That code isn't given the answer. Fetching the earlier marks from Undo's history is only tested (correcting.stet).
 - Making a note leaves the chamber's other notes alone, and erasing a number leaves them all. Striking out a combination changes no mark, and no other strike (sheet.stet).
 
 **Hints** (hints.stet)
@@ -89,7 +97,7 @@ Here, *marks* are the numbers and the notes that show. They're *right* if they l
 - A hint points out a wrong mark exactly when there is one, and the chamber that it names has one.
 - It points out a strike exactly when the marks are right and a strike is wrong, and it names a wrong one. Taking the hint restores that combination, and changes nothing else.
 - Any other hint is about a chamber with no number. It settles that chamber, or rules out something that the notes still allow, and it never rules out the true number. The clues that it names cross that chamber, and with the marks they leave exactly the numbers that it says.
-- Taking such a hint leaves just those numbers in the chamber. If it enters a number, it rubs out just what entering that number by hand would. No other hint changes another chamber.
+- Taking such a hint leaves just those numbers in the chamber. If it enters a number, it rubs out just what entering that number by hand would. Take it out takes the number out, and brings back just what Erase would. No other hint changes another chamber.
 
 **Progress** (progress.stet)
 
@@ -105,11 +113,11 @@ Each nest goes through the solver as it's opened, and one that doesn't come out 
 - Each of the hundred numbers leads to the nest that was published under it, with its chambers and clues in the order that saves rely on. A save from the first release still means what it did.
 - Reading a nest from its text, that its chambers are listed in reading order, and that no two of its chambers and clues share a place.
 - All hundred nests can be solved without a guess, and by following hints alone.
-- That there's a hint whenever a nest is unfinished, choosing which to give, that it names no clue that it could do without, that Fill it in writes a number and not a single note, and taking a wrong mark out.
+- That there's a hint whenever a nest is unfinished, choosing which to give, that it names no clue that it could do without, that Fill it in writes a number and not a single note, and erasing wrong notes.
 - Choosing which reason to give for a broken clue.
 - On the screen, each clue points at the chambers that it counts. That's measured in Chromium, in two nests that each have all six directions.
 - The page shows each clue's whole list, its color and its reach. That's read back for every clue of one large nest.
-- Numbers, notes, strikes, pencilling, rubbing out, undo, restarting, reloading and other tabs' moves, which are compared with a plain model over six long games. That includes one Undo taking back a whole press. Other tests have one Undo bring back the notes that a number rubbed out.
+- Numbers, notes, strikes, pencilling, rubbing out, corrections, undo, restarting, reloading and other tabs' moves, which are compared with a plain model over nine long games. That includes one Undo taking back a whole press. Other tests have one Undo bring back the notes that a number rubbed out, or take back a correction.
 - All else that the page draws and does, including the wording, the sizes of ants and notes, which numbers are dimmed and which chambers lit, the keys, the browser's storage, two tabs at once and a phone's screen. The shades themselves were only looked at.
 
 ## The code

@@ -63,3 +63,54 @@ test "a player who corrects each slip at once has the same marks as one who make
     expect hasty.stored(:local, "honeypot-tunnels") == careful.stored(:local, "honeypot-tunnels")
   }
 }
+
+test "a slip can be corrected after anything that leaves its entry as the last move"
+    with test_tabs {
+  tab = open_tab("/")
+  for key in ["a", "4"] { tab.press(key) }
+  match each(0..5) {
+    0 => tab.press("4")
+    1 => tab.press("p")
+    2 => for key in ["ctrl+z", "ctrl+shift+z"] { tab.press(key) }
+    3 => for key in ["backspace", "ctrl+z"] { tab.press(key) }
+    else => enter(open_tab("/?nest=2"), 0, 1)
+  }
+
+  expect notes_in(tab, 1) == "5"
+  tab.press("5")
+  expect all_notes(tab) == notes_with_a_5
+}
+
+test "a press that's no move leaves Redo as it was" with test_tabs {
+  tab = open_tab("/")
+  for key in ["a", "4", "5", "ctrl+z", "4", "ctrl+shift+z"] { tab.press(key) }
+  expect all_notes(tab) == notes_with_a_5
+}
+
+test "the number that Fill it in wrote can be taken out with its notes" with test_tabs {
+  tab = open_tab("/")
+  for button in ["Pencil all", "Hint", "Fill it in"] { tab.click(button) }
+  expect tab.count(css(".note")) < first_notes.sum(notes => notes.size) - 2
+  tab.click("Erase")
+  expect all_notes(tab) == first_notes
+}
+
+test "Take it out brings no note back for an earlier number" with test_tabs {
+  tab = open_tab("/")
+  for key in ["a", "4"] { tab.press(key) }
+  enter(tab, 5, 1)
+  for button in ["Hint", "Take it out"] { tab.click(button) }
+  expect all_notes(tab) == ["345", "5", "2356", "2356", "45", "", "4"]
+}
+
+test "no note comes back after another tab's move, even if this one wasn't told" with test_tabs {
+  (tab, other) = (open_tab("/"), open_tab("/", browser: "other"))
+  for key in ["a", "4"] {
+    for either in [tab, other] { either.press(key) }
+  }
+
+  enter(other, 5, 1)
+  tab.store(:local, "honeypot-tunnels", other.stored(:local, "honeypot-tunnels"), is_heard: false)
+  tab.click("Erase")
+  expect all_notes(tab) == ["345", "5", "2356", "2356", "45", "", "4"]
+}

@@ -38,10 +38,13 @@ test "a number that replaces another is rubbed out too" with test_tabs {
   expect ant_in(tab, 1) == "3" and notes_in(tab, 0) == "45"
 }
 
-test "a wrong number is rubbed out, and replacing it brings no note back" with test_tabs {
+test "a wrong number is rubbed out, and replacing it after a reload brings no note back"
+    with test_tabs {
   tab = open_tab("/")
   note(tab, 0, [3, 4, 5])
-  for drops in [5, 4] { enter(tab, 1, drops) }
+  enter(tab, 1, 5)
+  tab.reload()
+  enter(tab, 1, 4)
   expect notes_in(tab, 0) == "3"
 }
 

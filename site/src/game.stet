@@ -3,8 +3,8 @@ import router
 import storage
 import extra/undo { History }
 import ./catalog { NestNumber, load }
+import ./correcting { Stroke, write_in }
 import ./drops { Drops }
-import ./entering { enter_number }
 import ./hints { Hint, find_hint }
 import ./nest { Clue }
 import ./pencil { Refusal }
@@ -101,22 +101,16 @@ pub fn toggle_noting() { @is_noting = not @is_noting }
 pub fn show_what_fits(is_on: Bool) { @saved_switch.set(is_on) }
 
 pub fn write(drops: Drops) {
-  if @is_noting { toggle_note(drops) } else { fill(drops) }
+  make_stroke(if @is_noting { :note(drops) } else { :number(drops) })
 }
 
-fn fill(drops: Drops) {
-  (played_nest, chamber) = (@nest, @selected)
-  change(it => enter_number(played_nest, edit it, chamber, drops))
-}
+pub fn toggle_note(drops: Drops) { make_stroke(:note(drops)) }
 
-pub fn toggle_note(drops: Drops) {
-  chamber = @selected
-  change(it => it.marks[chamber].toggle_note(drops))
-}
+pub fn erase() { make_stroke(:erase) }
 
-pub fn erase() {
-  chamber = @selected
-  change(it => it.marks[chamber].erase())
+fn make_stroke(stroke: Stroke) {
+  (played_nest, previous, chamber) = (@nest, previous_sheet(), @selected)
+  change(it => write_in(played_nest, previous, edit it, chamber, stroke))
 }
 
 pub fn toggle_strike(strike: Strike) { change(it => it.toggle_strike(strike)) }
@@ -154,8 +148,18 @@ pub fn ask_for_hint() {
 pub fn follow_hint() {
   catch_up()
   taken = @hint else return
-  played_nest = @nest
-  change(it => taken.follow(played_nest, edit it))
+  (played_nest, previous) = (@nest, previous_sheet())
+  change(it => taken.follow(played_nest, previous, edit it))
+}
+
+// The sheet that Undo would put back, if any. A history only shows that by going there and back.
+fn previous_sheet() -> Sheet {
+  catch_up()
+  var visited = copy @sheet
+  if not @history.undo(edit visited) { return visited }
+  previous = copy visited
+  @history.redo(edit visited)
+  previous
 }
 
 pub fn undo() {

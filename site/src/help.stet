@@ -32,7 +32,10 @@ pub view Help(on.close) {
         </p>
         <p>"A clue turns green when it's met, and red when your numbers make it impossible."</p>
         <p>
-          "Entering a number rubs it out of the notes in its tunnels, and Undo brings them back. A chamber's only note stays, and so does one that still fits, since a number may repeat behind a six."
+          "Entering a number rubs it out of the notes in its tunnels. A chamber's only note stays, and so does one that still fits, since a number may repeat behind a six."
+        </p>
+        <p>
+          "Undo brings those notes back. So does replacing the number or taking it out, but only while its entry is the move that Undo would take back."
         </p>
         <p>"Every nest has one answer, and none needs a guess."</p>
       </section>

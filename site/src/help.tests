@@ -23,8 +23,9 @@ test "the help explains the pencil work, lists its keys, and warns about Shift" 
   expect tab.has_text(css("dialog"), "not on every keyboard")
 }
 
-test "the help says that entering a number rubs out its notes" {
+test "the help says that entering a number rubs out its notes, and when they come back" {
   tab = open_tab("/")
   tab.click("How to play")
   expect tab.has_text(css("dialog"), "Entering a number rubs it out of the notes in its tunnels")
+  expect tab.has_text(css("dialog"), "only while its entry is the move that Undo would take back")
 }

@@ -1,6 +1,7 @@
 // Finds the next thing that a player could work out from their own marks.
 import ./catalog { Puzzle }
 import ./combinations { is_made_of, leaves_a_choice, obeys }
+import ./correcting { is_taken_out, write_in }
 import ./drops { DropSet, Drops }
 import ./entering { enter_number, is_entry }
 import ./fitting { strikes_are_right }
@@ -170,15 +171,20 @@ fn left_by(clues: [Clue], chamber: Size, options: [DropSet]) -> DropSet {
   left
 }
 
-pub fn Hint.follow(self, nest: Nest, edit sheet: Sheet) {
+// `previous` is the sheet that Undo would put back.
+pub fn Hint.follow(self, nest: Nest, previous: Sheet, edit sheet: Sheet) {
   require @chamber < sheet.marks.size == nest.chambers.size
+    and previous.marks.size == sheet.marks.size
 
-  // Taking a hint writes just what it says, and only filling in a number changes other chambers.
+  // Taking a hint writes just what it says, and only filling in a number or taking one out changes
+  // other chambers.
   claim sheet.marks.size == old sheet.marks.size
   claim if @advice is :deduce(step)
       and step.left.sole() is some(drops)
       and old sheet.marks[@chamber].number != drops {
     is_entry(nest, old sheet, sheet, @chamber, drops)
+  } else if @advice is :wrong_number(_) {
+    is_taken_out(previous, old sheet, sheet, @chamber)
   } else {
     every other, kept in old sheet.marks { other == @chamber or sheet.marks[other] == kept }
   }
@@ -199,7 +205,8 @@ pub fn Hint.follow(self, nest: Nest, edit sheet: Sheet) {
   }
 
   match @advice {
-    :wrong_number(_) | :wrong_notes => sheet.marks[@chamber].erase()
+    :wrong_number(_) => write_in(nest, previous, edit sheet, @chamber, :erase)
+    :wrong_notes => sheet.marks[@chamber].erase()
     :wrong_strike(strike) => sheet.strikes.retain(other => other != strike)
     :deduce(step) if step.left.sole() is some(drops) =>
       enter_number(nest, edit sheet, @chamber, drops)
