@@ -1,3 +1,4 @@
+import random { Rng }
 import test_tabs { BoundingBox, BrowserTab, css, open_blank_tab }
 import ./helpers { notes_in, select, selection }
 
@@ -33,4 +34,48 @@ test "at the foot of the page, the pad stays put through two notes and a selecti
   expect notes_in(tab, 3) == "12"
   tab.tap(css("#chamber-2"))
   expect selection(tab) == "chamber-2" and nest_and_pad(tab) == places
+}
+
+fn is_in_view(tab: BrowserTab, target: Str, height: Int) -> Bool {
+  box = tab.bounding_box(target)
+  0.0 <= box.y and box.y + box.height <= F64(height)
+}
+
+// Something that selects a chamber, or changes marks or strikes.
+fn any_control(tab: BrowserTab, edit rng: Rng) -> Text {
+  css(match rng.below(8) {
+    0..=2 => "#chamber-{rng.below(tab.count(css(".chamber")))}"
+    3 => "#clue-{rng.below(tab.count(css(".clue")))}"
+    4..=5 => ".numbers button:nth-child({1 + rng.below(6)})"
+    6 => ".actions button:nth-child({1 + rng.below(4)}):enabled"
+    else => ".entry:first-child .combination:first-child"
+  })
+}
+
+test "however the page is scrolled, no selection, mark or strike moves the nest or the pad" {
+  set_time_limit(5m)
+  (width, height, nest) = each(
+    (360, 640, 1),
+    (375, 553, 100),
+    (844, 390, 30),
+    (932, 430, 100),
+    (900, 540, 100),
+    (1280, 600, 6),
+  )
+  tab = open_phone(width, height, nest: nest)
+  var rng = random.new(nest), taps = 0
+  for _ in 0..6 {
+    scroll(tab, to_the_foot)
+    if rng.below(2) == 0 { scroll(tab, -F64(rng.below(400))) }
+    places = nest_and_pad(tab)
+    for _ in 0..8 {
+      control = any_control(tab, edit rng)
+      if tab.count(control) == 0 or not is_in_view(tab, control, height) { continue }
+      tab.tap(control)
+      taps += 1
+      expect nest_and_pad(tab) == places
+    }
+  }
+
+  expect taps >= 8
 }
