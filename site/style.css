@@ -18,6 +18,14 @@
   --pencil: #b9dcf2;
 }
 
+/* As the lists change, a browser would move the nest and the pad, either to hold the lists still or
+   to make room for a scroll bar. */
+html {
+  overflow-anchor: none;
+  overflow-y: scroll;
+  scrollbar-color: var(--wall) var(--deep-soil);
+}
+
 body {
   background: var(--deep-soil);
 }

@@ -1,6 +1,7 @@
 .page {
   --board-height: max(24rem, 100dvh - 11rem);
-  min-height: 100dvh;
+  display: flex;
+  flex-direction: column;
   background: url(./soil.svg), linear-gradient(var(--soil) 6rem, var(--deep-soil));
   color: var(--sand);
   outline: none;
@@ -36,13 +37,16 @@ header button:hover {
   border-color: var(--honey);
 }
 
+/* It takes up any spare room at the page's foot, so that the nest still has somewhere to stick. */
 main {
+  flex: 1;
   display: grid;
   grid-template-columns: minmax(0, 1fr) 24rem;
   align-items: start;
   gap: 2rem;
+  width: 100%;
   max-width: 77rem;
-  margin: auto;
+  margin: 0 auto;
   padding: 0.5rem 1.5rem 1rem;
 }
 
@@ -52,6 +56,12 @@ main {
   display: grid;
   min-height: calc(var(--board-height) + 2rem);
   grid-template-rows: 1fr auto;
+}
+
+/* A nest that's taller than the window sticks by its foot. Otherwise the end of the page would push
+   it up, and it would drop again whenever the lists grew. */
+@media (height <= 33rem) {
+  .nest { align-self: end; top: auto; bottom: 1rem; }
 }
 
 .reminder p {
@@ -79,6 +89,7 @@ main {
 
   main {
     grid-template-columns: minmax(0, 1fr);
+    align-content: start;
     gap: 0.25rem;
     max-width: 40rem;
     padding: 0 0.25rem 1rem;

@@ -15,6 +15,7 @@ import ./pad { Pad }
 import ./pencil_tools { PencilTools, RefusalCard }
 import ./picker { Picker }
 import ./scenery { Scenery }
+import ./scrolling
 
 const config = site.Config { base: "./" }
 
@@ -22,7 +23,15 @@ view Page() {
   var is_picking = false
   var is_reading_help = false
 
-  <div class="page dark" on.keydown={keys.press(event)}>
+  <div
+    class="page dark"
+    style.min-height="calc(100dvh + {scrolling.held}px)"
+    on.click={scrolling.hold()}
+    on.keydown={
+      scrolling.hold()
+      keys.press(event)
+    }
+  >
     <NectarGradients/>
     <header>
       <Scenery/>

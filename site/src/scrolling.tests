@@ -36,6 +36,16 @@ test "at the foot of the page, the pad stays put through two notes and a selecti
   expect selection(tab) == "chamber-2" and nest_and_pad(tab) == places
 }
 
+test "the pad stays put when a key, or a button that then goes, shortens the page" {
+  set_time_limit(120s)
+  tab = open_phone(360, 640)
+  tab.tap("Hint")
+  scroll(tab, to_the_foot)
+  places = nest_and_pad(tab)
+  if each(false, true) { tab.press("4") } else { tab.tap("Fill it in") }
+  expect tab.count(css(".chamber .ant")) == 1 and nest_and_pad(tab) == places
+}
+
 fn is_in_view(tab: BrowserTab, target: Str, height: Int) -> Bool {
   box = tab.bounding_box(target)
   0.0 <= box.y and box.y + box.height <= F64(height)
