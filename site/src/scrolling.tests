@@ -1,6 +1,6 @@
 import random { Rng }
-import test_tabs { BoundingBox, BrowserTab, css, open_blank_tab }
-import ./helpers { notes_in, select, selection }
+import test_tabs { BoundingBox, BrowserTab, css, open_blank_tab, open_tab }
+import ./helpers { notes_in, select, selection, solve_first_nest }
 
 with test_tabs
 
@@ -88,4 +88,39 @@ test "however the page is scrolled, no selection, mark or strike moves the nest 
   }
 
   expect taps >= 8
+}
+
+test "on a short phone, a hint and its chamber are in view" {
+  set_time_limit(120s)
+  tab = open_phone(375, 553)
+  tab.tap("Hint")
+  for part in [css(".hint p"), "Fill it in", css("#chamber-6")] {
+    expect is_in_view(tab, part, 553)
+  }
+}
+
+test "a double tap on Hint enters no number, wherever on the button it lands" {
+  set_time_limit(120s)
+  tab = open_phone(375, 553)
+  hint = tab.bounding_box("Hint")
+  tab.point_at("Hint", hint.width * each(0.5, 0.9), hint.height * each(0.5, 0.9))
+  tab.double_click("Hint")
+  expect tab.count(css(".chamber .ant")) == 0 and is_in_view(tab, "Fill it in", 553)
+}
+
+test "on a wide screen, Hint scrolls nothing" {
+  set_time_limit(120s)
+  tab = open_tab("/?nest={each(1, 100)}")
+  places = nest_and_pad(tab)
+  tab.click("Hint")
+  expect is_in_view(tab, css(".hint"), 800) and nest_and_pad(tab) == places
+}
+
+test "on a phone, the finish is in view" {
+  set_time_limit(120s)
+  (width, height) = each((375, 553), (360, 640))
+  tab = open_phone(width, height)
+  solve_first_nest(tab)
+  expect is_in_view(tab, css(".finish h2", text: "The larder is full!"), height)
+  expect is_in_view(tab, "Next nest", height)
 }
