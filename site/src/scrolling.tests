@@ -1,5 +1,6 @@
 import random { Rng }
 import test_tabs { BoundingBox, BrowserTab, css, open_blank_tab, open_tab }
+import ./catalog { load }
 import ./helpers { notes_in, select, selection, solve_first_nest }
 
 with test_tabs
@@ -123,4 +124,49 @@ test "on a phone, the finish is in view" {
   solve_first_nest(tab)
   expect is_in_view(tab, css(".finish h2", text: "The larder is full!"), height)
   expect is_in_view(tab, "Next nest", height)
+}
+
+// Whether the target is so near the top or the foot of the window that less scrolling would cut it.
+fn is_at_an_edge(tab: BrowserTab, target: Str, height: Int) -> Bool {
+  box = tab.bounding_box(target)
+  min(box.y, F64(height) - box.y - box.height) < 8.0
+}
+
+test "from any scroll, a press shows all of its message, and scrolls no further than it needs to" {
+  set_time_limit(5m)
+  (width, height, nest) =
+    each((375, 553, 1), (375, 553, 100), (360, 640, 100), (844, 390, 8), (932, 430, 100))
+  tab = open_phone(width, height, nest: nest)
+  var rng = random.new(nest)
+  answer = load(nest).answer
+  for chamber in 1..answer.size {
+    for key in ["right", "{answer[chamber]}"] { tab.press(key) }
+  }
+
+  // Only the first chamber is left, which is the furthest from the messages.
+  presses = [
+    ("p", "Pencil in", ".refusal"),
+    ("h", "Hint", ".hint"),
+    ("h", "Hint", ".hint"),
+    ("{answer[0]}", "Fill it in", ".finish"),
+    ("a", "Pencil all", ".refusal"),
+    ("ctrl+z", "Undo", ""),
+    ("ctrl+y", "Redo", ".finish"),
+    ("ctrl+z", "Undo", ""),
+  ]
+
+  for round in 0..3 {
+    tab.press("right")
+    for (key, button, message) in presses {
+      scroll(tab, -to_the_foot)
+      if round > 0 { scroll(tab, F64(rng.below(600))) }
+      places = nest_and_pad(tab)
+      if round < 2 and is_in_view(tab, button, height) { tab.tap(button) } else { tab.press(key) }
+      if message == "" { continue }
+      var shown: List<Text> = [css(message)]
+      if message == ".hint" and width < height { shown.push(css("#chamber-0")) }
+      expect shown.all(part => is_in_view(tab, part, height))
+      expect nest_and_pad(tab) == places or shown.any(part => is_at_an_edge(tab, part, height))
+    }
+  }
 }
