@@ -27,7 +27,8 @@ The ticket on rubbing out notes asks for an entered number to go from all of its
 8. Entering a number adds no note, and changes no note of a different number, no other chamber's number and no strike. The one exception is the notes that a correction brings back.
 9. Correcting the number that has just been entered leaves no note missing because of the slip. Which notes come back never depends on the nest's answer.
 10. A correction is one move, and one Undo puts back exactly what was there.
-11. However the page is scrolled, a tap that selects a chamber or changes marks or strikes leaves the nest and the pad where they are on the screen.
+11. However the page is scrolled, a tap that selects a chamber or changes marks or strikes leaves the nest and the pad where they are on the screen, except as in rule 12.
+12. When a press brings up a hint, the finish or the reason that nothing was pencilled, all of it is in view, with its button. The page scrolls no further for that than it needs to. On an upright screen, a hint's chamber is in view too, if both fit, as they do at 375 by 553.
 
 A clue *allows* a number in a chamber if some filling of its tunnel puts the number there, meets the clue, agrees with that tunnel's numbers and notes, and uses no combination that's struck out from that clue. A number *fits* if every clue that crosses the chamber allows it. Each clue is judged alone.
 
@@ -60,6 +61,7 @@ Where the brief is silent, these were decided.
 - Each note keeps its own place in a chamber, however few there are. On a phone, held either way, and in any window up to 864 pixels wide, notes are as large as lets all six fit. On a wide screen they're no larger than the clues' totals.
 - A 360 by 640 phone shows nest 100, the pad, the pencil buttons and one whole list. A hint, or the reason that a press changed nothing, pushes the list down until the next move or selection.
 - So that the pad stays put, lists that shrink may leave empty room at the foot of the page, until the next press after scrolling up.
+- Choosing a solved nest scrolls to its finish. Loading the page doesn't, and nor does another tab's move.
 - A number hides its chamber's notes until it's erased. A note made in a filled chamber takes the number out.
 - Each nest's marks are saved in the browser, and a nest stays counted as solved if it's cleared. `?nest=40` links to a nest, so a nest never changes its number. The bare address opens, and reloads into, the nest that any tab last wrote in.
 - Undo goes back up to a thousand moves, but not past a reload, a change of nest, or another tab's move in the same nest.
@@ -120,7 +122,7 @@ Each nest goes through the solver as it's opened, and one that doesn't come out 
 - On the screen, each clue points at the chambers that it counts. That's measured in Chromium, in two nests that each have all six directions.
 - The page shows each clue's whole list, its color and its reach. That's read back for every clue of one large nest.
 - Numbers, notes, strikes, pencilling, rubbing out, corrections, undo, restarting, reloading and other tabs' moves, which are compared with a plain model over nine long games. That includes one Undo taking back a whole press. Other tests have one Undo bring back the notes that a number rubbed out, or take back a correction.
-- Rule 11, over drawn scrolls and taps on six screens.
+- Rules 11 and 12, over drawn scrolls and presses on five or six screens.
 - All else that the page draws and does, including the wording, the sizes of ants and notes, which numbers are dimmed and which chambers lit, the keys, the browser's storage, two tabs at once and a phone's screen. The shades themselves were only looked at.
 
 ## The code

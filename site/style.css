@@ -24,6 +24,9 @@ html {
   overflow-anchor: none;
   overflow-y: scroll;
   scrollbar-color: var(--wall) var(--deep-soil);
+
+  /* Scrolling goes by whole pixels, which could cut the edge off a message. */
+  scroll-padding-block: 1px;
 }
 
 body {

@@ -9,6 +9,7 @@ import ./hints { Hint, find_hint }
 import ./nest { Clue }
 import ./pencil { Refusal }
 import ./progress { Progress }
+import ./scrolling
 import ./sheet { Sheet, Strike }
 
 live saved = storage.slot("honeypot-tunnels", Progress {}, on.outside_change: hear_outside_save())
@@ -53,6 +54,7 @@ pub fn open(chosen: NestNumber) {
   @selected = 0
   @traced = []
   drop_history_and_messages()
+  if @is_solved { scrolling.show(".finish") }
 }
 
 // Undo would erase another tab's work, so the history goes when one changes this nest.
@@ -133,6 +135,7 @@ fn press_pencil(press: fn(edit Sheet) -> Refusal?) {
   if outcome is some(:nothing_fits(chamber)) { select(chamber) }
   drop_messages()
   @refusal = outcome
+  if outcome is not none { scrolling.show(".refusal") }
 }
 
 pub fn ask_for_hint() {
@@ -143,6 +146,7 @@ pub fn ask_for_hint() {
   if found.advice is :wrong_strike(strike) { open_clue(@nest.clues[strike.clue]) }
   drop_messages()
   @hint = found
+  scrolling.show(".hint", chamber: found.chamber)
 }
 
 pub fn follow_hint() {
@@ -188,6 +192,7 @@ fn catch_up() { @saved.read_again() }
 fn save(changed: Sheet) {
   drop_messages()
   @known_sheet = changed
-  (played_number, played_nest) = (@number, @nest)
+  (played_number, played_nest, was_solved) = (@number, @nest, @is_solved)
   @saved.change(it => it.keep(played_number, played_nest, changed))
+  if @is_solved and not was_solved { scrolling.show(".finish") }
 }

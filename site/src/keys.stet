@@ -1,4 +1,5 @@
 // The keyboard.
+import browser
 import widgets/shortcuts { Command }
 import ./cursor { Arrow, moved }
 import ./drops { Drops }
@@ -68,5 +69,11 @@ fn run(action: Action) {
     :hint => game.ask_for_hint()
   }
 
-  if action is :move(_) | :hint | :pencil_all { Window.focus("chamber-{game.selected}") }
+  if action is :move(_) | :hint | :pencil_all { focus_selection(may_scroll: action is :move(_)) }
+}
+
+fn focus_selection(may_scroll: Bool = false) {
+  if document.get_element_by_id("chamber-{game.selected}") is some(chamber) {
+    chamber.focus(prevent_scroll: not may_scroll)
+  }
 }

@@ -1,4 +1,4 @@
-// Keeps the page from scrolling under the player's finger.
+// The page scrolls to show a message, and otherwise stays still under the player's finger.
 import browser
 
 // How far the page was scrolled at the last press. The page stays long enough for that, since a
@@ -6,3 +6,22 @@ import browser
 pub var held = 0.0
 
 pub fn hold() { @held = window.scroll_y }
+
+// Only an upright screen has room for a message and a chamber that's above it.
+pub action show(message: Text, chamber: Size? = none) {
+  restart if running
+
+  await next_draw()
+  if chamber is some(it) and Window.matches_media("(orientation: portrait)") {
+    scroll_to("#chamber-{it}")
+  }
+
+  scroll_to(message)
+}
+
+// Window.scroll_into_view would ignore a press whose button has gone, as Fill it in has.
+fn scroll_to(selector: Str) {
+  if document.query_selector(selector) is some(element) {
+    element.scroll_into_view(block: :nearest)
+  }
+}

@@ -170,3 +170,23 @@ test "from any scroll, a press shows all of its message, and scrolls no further 
     }
   }
 }
+
+test "a finish is scrolled to when a press brings it up, and at no other time" {
+  set_time_limit(120s)
+  tab = open_phone(375, 553)
+  places = nest_and_pad(tab)
+  solve_first_nest(open_tab("/"))
+  expect tab.is_visible(css(".finish")) and nest_and_pad(tab) == places
+  tab.reload()
+  expect nest_and_pad(tab) == places
+  scroll(tab, to_the_foot)
+  at_the_foot = nest_and_pad(tab)
+  tab.tap(css(".entry:last-child .combination"))
+  expect tab.is_enabled("Undo") and nest_and_pad(tab) == at_the_foot
+  for cell in ["Nest 2, untouched", "Nest 1, solved"] {
+    tab.click(css("#nest-name"))
+    tab.click(cell)
+  }
+
+  expect is_in_view(tab, css(".finish"), 553)
+}
