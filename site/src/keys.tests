@@ -111,3 +111,26 @@ test "any key that moves the selection takes the focus along" {
   tab.press(each(every_chord()))
   expect selection(tab) == before or tab.is_focused(css(".chamber.selected"))
 }
+
+fn lit_clues(tab: BrowserTab) -> List<Text> { tab.texts(css(".clue.traced")) }
+
+test "Enter lights a tunnel on a newly opened page" {
+  tab = open_tab("/")
+  tab.press("enter")
+  expect tab.name_of(css(".clue.traced")) == "Clue 7 southwest"
+  tab.press("enter")
+  expect lit_clues(tab) == ["9"]
+}
+
+test "Enter doesn't press a button that was clicked before a number, until it's reached by Tab" {
+  tab = open_tab("/")
+  tab.click("Erase")
+  for key in ["4", "enter"] { tab.press(key) }
+  expect ant_in(tab, 0) == "4" and tab.name_of(css(".clue.traced")) == "Clue 7 southwest"
+
+  // The six numbers and Notes come first.
+  for _ in 0..8 { tab.press("tab") }
+  expect tab.is_focused("Erase")
+  tab.press("enter")
+  expect ant_in(tab, 0) == "" and lit_clues(tab) == ["7"]
+}
