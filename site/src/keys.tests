@@ -134,3 +134,15 @@ test "Enter doesn't press a button that was clicked before a number, until it's 
   tab.press("enter")
   expect ant_in(tab, 0) == "" and lit_clues(tab) == ["7"]
 }
+
+test "wherever the focus was, Enter after any other key does what it does on the selected chamber" {
+  set_time_limit(120s)
+  focused = each("Erase", "Clue 5 west", "How to play")
+  (tab, other) = (open_tab("/"), open_tab("/", browser: "other"))
+  for chord in every_chord().filter(it => it is not "enter" | "space") + ["4", "shift+3"] {
+    for either in [tab, other] { either.press_in(focused, chord) }
+    tab.press("enter")
+    other.press_in(css(".chamber.selected"), "enter")
+    expect appearance(tab) == appearance(other)
+  }
+}
