@@ -68,6 +68,7 @@ Where the brief is silent, these were decided.
 - A move starts from the newest save, so it keeps what another tab has written. Browsers have no lock on saves, so of two moves within a few milliseconds, one may be lost, even if they're in different nests.
 - If the browser is killed, about the last minute's moves may be lost.
 - A save that can't be read is set aside, and every nest starts blank, with no message. The page can't restore it.
+- Enter lights the selected chamber's tunnels in turn, unless a button or a clue has the focus, which it then presses. Each other key that the help lists takes the focus to the selected chamber, and only the arrows scroll to it.
 - Shift makes a note only on the top row's digits, and not on a keyboard that needs Shift to type them, as a French one does. **N** switches to notes on those too.
 
 ## What's proved

@@ -32,6 +32,9 @@ var listener = shortcuts.Listener()
 pub fn press(event: KeyEvent) {
   if @listener.press(event, commands + unlisted) is some(action) {
     if not event.repeat or repeats_while_held(action) { run(action) }
+  } else if event.key == "Enter" {
+    // If anything has the focus, Enter is for that.
+    if event.target_is_self and takes_as_press(event) { game.trace_next() }
   } else if not (event.ctrl or event.meta or event.alt or event.repeat) {
     press_digit(event)
   }
@@ -52,7 +55,11 @@ fn press_digit(event: KeyEvent) {
     game.write(drops)
   } else if event.shift and read_drops(event.code.replace("Digit", "")) is some(drops) {
     game.toggle_note(drops)
+  } else {
+    return
   }
+
+  focus_selection()
 }
 
 fn read_drops(text: Str) -> Drops? { Drops.of(try text.to_int()) }
@@ -69,9 +76,11 @@ fn run(action: Action) {
     :hint => game.ask_for_hint()
   }
 
-  if action is :move(_) | :hint | :pencil_all { focus_selection(may_scroll: action is :move(_)) }
+  focus_selection(may_scroll: action is :move(_))
 }
 
+// Each key takes the focus to the nest, so that Enter can't press a button that was clicked
+// earlier.
 fn focus_selection(may_scroll: Bool = false) {
   if document.get_element_by_id("chamber-{game.selected}") is some(chamber) {
     chamber.focus(prevent_scroll: not may_scroll)

@@ -146,3 +146,11 @@ test "wherever the focus was, Enter after any other key does what it does on the
     expect appearance(tab) == appearance(other)
   }
 }
+
+test "Enter presses a dialog's button, and lights nothing behind it" {
+  tab = open_tab("/")
+  tab.press("4")
+  tab.click("Restart")
+  tab.press_in("Clear the nest", "enter")
+  expect ant_in(tab, 0) == "" and lit_clues(tab).is_empty()
+}
