@@ -5,7 +5,17 @@ import ./cursor { Arrow, moved }
 import ./drops { Drops }
 import ./game
 
-pub type Action = move(Arrow) | notes | pencil_in | pencil_all | erase | undo | redo | hint
+pub type Action =
+  | move(Arrow)
+  | write(Drops)
+  | note(Drops)
+  | notes
+  | pencil_in
+  | pencil_all
+  | erase
+  | undo
+  | redo
+  | hint
 
 // These are the ones that the help lists.
 pub const commands: List<Command<Action>> = [
@@ -27,17 +37,23 @@ const unlisted: List<Command<Action>> = [
   Command { id: Action.redo, label: "Redo", keys: "mod+y" },
 ]
 
-var listener = shortcuts.Listener()
-
 pub fn press(event: KeyEvent) {
-  if @listener.press(event, commands + unlisted) is some(action) {
+  if action_for(event) is some(action) {
     if not event.repeat or repeats_while_held(action) { run(action) }
-  } else if event.key == "Enter" {
-    // If anything has the focus, Enter is for that.
-    if event.target_is_self and takes_as_press(event) { game.trace_next() }
-  } else if not (event.ctrl or event.meta or event.alt or event.repeat) {
-    press_digit(event)
+  } else if event.key == "Enter" and event.target_is_self and takes_as_press(event) {
+    // Nothing has the focus, or Enter would be for that.
+    game.trace_next()
   }
+}
+
+fn action_for(event: KeyEvent) -> Action? {
+  var listener = shortcuts.Listener()
+  if listener.press(event, commands + unlisted) is some(action) { return action }
+  if event.ctrl or event.meta or event.alt { return none }
+
+  // The character is tried before the key, since some keyboards need Shift to type any digit.
+  if read_drops(event.key) is some(drops) { return :write(drops) }
+  if event.shift { :note(try read_drops(event.code.replace("Digit", ""))) } else { none }
 }
 
 fn repeats_while_held(action: Action) -> Bool { action is :move(_) | :undo | :redo }
@@ -49,24 +65,13 @@ pub fn takes_as_press(event: KeyEvent) -> Bool {
   is_press and not event.repeat
 }
 
-// The character is tried before the key, since some keyboards need Shift to type any digit.
-fn press_digit(event: KeyEvent) {
-  if read_drops(event.key) is some(drops) {
-    game.write(drops)
-  } else if event.shift and read_drops(event.code.replace("Digit", "")) is some(drops) {
-    game.toggle_note(drops)
-  } else {
-    return
-  }
-
-  focus_selection()
-}
-
 fn read_drops(text: Str) -> Drops? { Drops.of(try text.to_int()) }
 
 fn run(action: Action) {
   match action {
     :move(arrow) => game.select(moved(game.nest.chambers, game.selected, arrow))
+    :write(drops) => game.write(drops)
+    :note(drops) => game.toggle_note(drops)
     :notes => game.toggle_noting()
     :pencil_in => game.pencil_in()
     :pencil_all => game.pencil_all()
@@ -76,13 +81,9 @@ fn run(action: Action) {
     :hint => game.ask_for_hint()
   }
 
-  focus_selection(may_scroll: action is :move(_))
-}
-
-// Each key takes the focus to the nest, so that Enter can't press a button that was clicked
-// earlier.
-fn focus_selection(may_scroll: Bool = false) {
+  // Each key takes the focus to the nest, so that Enter can't press a button that was clicked
+  // earlier.
   if document.get_element_by_id("chamber-{game.selected}") is some(chamber) {
-    chamber.focus(prevent_scroll: not may_scroll)
+    chamber.focus(prevent_scroll: action is not :move(_))
   }
 }

@@ -154,3 +154,13 @@ test "Enter presses a dialog's button, and lights nothing behind it" {
   tab.press_in("Clear the nest", "enter")
   expect ant_in(tab, 0) == "" and lit_clues(tab).is_empty()
 }
+
+// A page test can only press a US keyboard's keys, so other keyboards' events are made by hand.
+fn meaning(key: Str, code: Str, shift: Bool = false, ctrl: Bool = false) -> Action? {
+  action_for(KeyEvent { key, code, shift, ctrl })
+}
+
+test "a French keyboard goes by its letters, and types its digits with Shift" {
+  expect meaning("a", "KeyQ") == :pencil_all and meaning("q", "KeyA") is none
+  expect meaning("2", "Digit2", shift: true) == :write(2) and meaning("é", "Digit2") is none
+}
