@@ -164,3 +164,9 @@ test "a French keyboard goes by its letters, and types its digits with Shift" {
   expect meaning("a", "KeyQ") == :pencil_all and meaning("q", "KeyA") is none
   expect meaning("2", "Digit2", shift: true) == :write(2) and meaning("é", "Digit2") is none
 }
+
+test "on a Russian keyboard, the keys in the places of N, P, A and H work" {
+  expect meaning("т", "KeyN") == :notes and meaning("3", "Digit3") == :write(3)
+  expect meaning("з", "KeyP") == :pencil_in and meaning("ф", "KeyA") == :pencil_all
+  expect meaning("р", "KeyH") == :hint
+}
