@@ -170,3 +170,36 @@ test "on a Russian keyboard, the keys in the places of N, P, A and H work" {
   expect meaning("з", "KeyP") == :pencil_in and meaning("ф", "KeyA") == :pencil_all
   expect meaning("р", "KeyH") == :hint
 }
+
+// The keys that a US keyboard has for its letters and digits, with their codes.
+fn us_keys() -> List<(Text, Text)> {
+  var found = List<(Text, Text)>()
+  for letter in "abcdefghijklmnopqrstuvwxyz".chars {
+    found.push(("{letter}", "Key{letter.upper_ascii()}"))
+  }
+
+  for digit in 0..=9 { found.push(("{digit}", "Digit{digit}")) }
+  found
+}
+
+// Hindi and Thai keys type vowel signs, and one Arabic key types two letters.
+test "a letter of any other alphabet does what the US key in its place does" {
+  typed = each("т", "Т", "ν", "מ", "ى", "لا", "ն", "ნ", "\u{094b}", "\u{0e37}", "ภ", "ㅜ", "み")
+  for (key, code) in us_keys() {
+    for ctrl in [false, true] {
+      expect meaning(typed, code, ctrl: ctrl) == meaning(key, code, ctrl: ctrl)
+    }
+  }
+
+  expect meaning(typed, "Digit3", shift: true) == :note(3)
+  expect meaning(typed, "KeyZ", shift: true, ctrl: true) == :redo
+}
+
+test "a Latin letter means the same in any place, and so does a key that types no letter" {
+  for (_, code) in us_keys() {
+    for (key, home) in us_keys() { expect meaning(key, code) == meaning(key, home) }
+    for key in ["é", "ß", "ı", "š", "ư", "\u{301}", "µ", ";", "№", "€", "۳", "Dead", ""] {
+      expect meaning(key, code) is none
+    }
+  }
+}
