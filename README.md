@@ -69,6 +69,7 @@ Where the brief is silent, these were decided.
 - If the browser is killed, about the last minute's moves may be lost.
 - A save that can't be read is set aside, and every nest starts blank, with no message. The page can't restore it.
 - Enter lights the selected chamber's tunnels in turn, unless a button or a clue has the focus, which it then presses. Each other key that the help lists takes the focus to the selected chamber, and only the arrows scroll to it.
+- A key that types a letter outside the Latin alphabet goes by its place on a US keyboard, and a Hindi or Thai vowel sign counts as a letter. Latin letters, with or without accents, go by the letter.
 - Shift makes a note only on the top row's digits, and not on a keyboard that needs Shift to type them, as a French one does. **N** switches to notes on those too.
 
 ## What's proved
@@ -124,7 +125,7 @@ Each nest goes through the solver as it's opened, and one that doesn't come out 
 - The page shows each clue's whole list, its color and its reach. That's read back for every clue of one large nest.
 - Numbers, notes, strikes, pencilling, rubbing out, corrections, undo, restarting, reloading and other tabs' moves, which are compared with a plain model over nine long games. That includes one Undo taking back a whole press. Other tests have one Undo bring back the notes that a number rubbed out, or take back a correction.
 - Rules 11 and 12, over drawn scrolls and presses on five or six screens.
-- All else that the page draws and does, including the wording, the sizes of ants and notes, which numbers are dimmed and which chambers lit, the keys, the browser's storage, two tabs at once and a phone's screen. The shades themselves were only looked at.
+- All else that the page draws and does, including the wording, the sizes of ants and notes, which numbers are dimmed and which chambers lit, the keys, the browser's storage, two tabs at once and a phone's screen. For keyboards other than the US one, the tests ask what each key means, and don't press it on the page. The shades themselves were only looked at.
 
 ## The code
 

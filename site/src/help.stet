@@ -71,6 +71,7 @@ pub view Help(on.close) {
           "The arrows move, and 1 to 6 write. Enter lights each of a chamber's tunnels in turn."
         </p>
         <p>"Shift with a digit makes a note, but not on every keyboard. N always works."</p>
+        <p>"If your keyboard's letters aren't Latin ones, go by their places on a US keyboard."</p>
         <shortcuts.Sheet commands={keys.commands}/>
       </section>
     </div>

@@ -1,5 +1,6 @@
 // The keyboard.
 import browser
+import unicode
 import widgets/shortcuts { Command }
 import ./cursor { Arrow, moved }
 import ./drops { Drops }
@@ -46,7 +47,8 @@ pub fn press(event: KeyEvent) {
   }
 }
 
-fn action_for(event: KeyEvent) -> Action? {
+fn action_for(pressed: KeyEvent) -> Action? {
+  event = KeyEvent { ..pressed, key: latin_key(pressed) }
   var listener = shortcuts.Listener()
   if listener.press(event, commands + unlisted) is some(action) { return action }
   if event.ctrl or event.meta or event.alt { return none }
@@ -54,6 +56,20 @@ fn action_for(event: KeyEvent) -> Action? {
   // The character is tried before the key, since some keyboards need Shift to type any digit.
   if read_drops(event.key) is some(drops) { return :write(drops) }
   if event.shift { :note(try read_drops(event.code.replace("Digit", ""))) } else { none }
+}
+
+// A key that types a letter of another alphabet goes by its place on a US keyboard.
+fn latin_key(event: KeyEvent) -> Text {
+  if not event.key.chars.list().any(is_non_latin_letter) { return event.key }
+  if event.code.strip_prefix("Key") is some(letter) { return letter.lower_ascii() }
+  if event.code.strip_prefix("Digit") is some(digit) and not event.shift { return digit }
+  event.key
+}
+
+// Hindi and Thai write vowels as marks, so those count too.
+fn is_non_latin_letter(typed: Char) -> Bool {
+  (unicode.is_letter(typed) or unicode.mark_category(typed) is not none)
+    and unicode.script(typed) is not :latin | :common | :inherited
 }
 
 fn repeats_while_held(action: Action) -> Bool { action is :move(_) | :undo | :redo }
