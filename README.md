@@ -11,10 +11,6 @@ The page is written in Stet, whose pages are experimental. It has only been trie
     stet prove          # proves the claims
     stet release        # writes the site to site/dist
 
-## An open question
-
-The ticket on rubbing out notes asks for an entered number to go from all of its tunnels. But a number may repeat behind a six, so that would rub out true notes and break rule 4. The page keeps the rule, and leaves a note that still fits. Is that what's wanted?
-
 ## The rules that it keeps
 
 1. A clue includes the first six that it meets, and nothing beyond her.
@@ -43,7 +39,7 @@ A clue *allows* a number in a chamber if some filling of its tunnel puts the num
 **Entering a number** rubs that number out of the notes of the other chambers in its tunnels, whether it comes from the pad, a key or a hint's Fill it in, and also when it replaces another. A line of chambers with no clue is no tunnel.
 
 - A chamber's only note stays, and so do notes that are hidden under a number. A chamber that's left with one note gets no number.
-- **A note also stays if it still fits,** judged with the new number in and nothing yet rubbed out. That takes a tunnel where a six could keep one of the two from being counted. The ticket doesn't make this exception, but rule 4 needs it: the middle row of nest 6 is 4 6 4, so entering one 4 mustn't rub out the other. The page doesn't look at the answer to decide, since each note that stayed would then give a chamber away.
+- **A note also stays if it still fits,** judged with the new number in and nothing yet rubbed out. That takes a tunnel where a six could keep one of the two from being counted. Rule 4 needs that: the middle row of nest 6 is 4 6 4, so entering one 4 mustn't rub out the other. The page doesn't look at the answer to decide, since each note that stayed would then give a chamber away.
 - Pressing the number that a chamber already has is no move, and rubs nothing out.
 
 **Correcting a number** is replacing it or taking it out while its entry is the move that Undo would take back. That first brings back the notes that the entry rubbed out.
@@ -129,7 +125,7 @@ Each nest goes through the solver as it's opened, and one that doesn't come out 
 
 ## The code
 
-In site/src, the files named above have the rules, proofs/ has the longer lemmas, game.stet has the state, and app.stet puts the views together. digger/ is the command that invented the nests in site/src/nests. It orders each size by how slowly the solver gets through them, which is only a guess at how hard a person will find them.
+In site/src, the files named above have the rules, proofs/ has the longer lemmas, game.stet has the state, scrolling.stet decides when the page scrolls, and app.stet puts the views together. digger/ is the command that invented the nests in site/src/nests. It orders each size by how slowly the solver gets through them, which is only a guess at how hard a person will find them.
 
 The page uses Stet's look, icons, dialog, shortcuts and undo. It leaves out these parts.
 
