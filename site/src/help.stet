@@ -35,7 +35,7 @@ pub view Help(on.close) {
           "Entering a number rubs it out of the notes in its tunnels. A chamber's only note stays, and so does one that still fits, since a number may repeat behind a six."
         </p>
         <p>
-          "Undo brings those notes back. So does replacing the number or taking it out, but only while its entry is the move that Undo would take back."
+          "Undo brings back the notes that were rubbed out. So does replacing the number or taking it out, but only while its entry is the move that Undo would take back."
         </p>
         <p>"Every nest has one answer, and none needs a guess."</p>
       </section>
