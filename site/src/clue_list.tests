@@ -2,7 +2,7 @@ import json
 import test_tabs { BrowserTab, css, open_tab }
 import ./catalog { load }
 import ./drops { Drops }
-import ./helpers { enter, note, select, selection }
+import ./helpers { enter, note, save_key, select, selection }
 import ./progress { Progress }
 import ./sheet { Mark, Sheet }
 
@@ -163,7 +163,7 @@ test "in a large nest, every clue shows its whole list, its verdict and its reac
   saved.keep(67, puzzle.nest, sheet)
 
   tab = open_tab("/?nest=67")
-  tab.store(:local, "honeypot-tunnels", json.encode(saved))
+  tab.store(:local, save_key, json.encode(saved))
   for clue in puzzle.nest.clues {
     tab.click(css("#clue-{clue.id}"))
     read_back(tab, clue, sheet)

@@ -1,9 +1,10 @@
 import random
 import test_tabs { css, open_tab }
 import ./catalog { load }
-import ./helpers { all_notes, ant_in, enter, first_notes, note, notes_in, select }
-
-const notes_with_a_5: List<Text> = ["", "4", "2346", "12346", "45", "1234", "4"]
+import ./helpers {
+  all_notes, ant_in, copy_save_unheard, enter, first_notes, note, notes_in, notes_with_a_5,
+  save_key, select,
+}
 
 test "each number typed over a slip brings back its notes, and is one move" with test_tabs {
   tab = open_tab("/")
@@ -60,7 +61,7 @@ test "a player who corrects each slip at once has the same marks as one who make
       else => for tab in [careful, hasty] { tab.press("{answer}") }
     }
 
-    expect hasty.stored(:local, "honeypot-tunnels") == careful.stored(:local, "honeypot-tunnels")
+    expect hasty.stored(:local, save_key) == careful.stored(:local, save_key)
   }
 }
 
@@ -110,7 +111,7 @@ test "no note comes back after another tab's move, even if this one wasn't told"
   }
 
   enter(other, 5, 1)
-  tab.store(:local, "honeypot-tunnels", other.stored(:local, "honeypot-tunnels"), is_heard: false)
+  copy_save_unheard(other, tab)
   tab.click("Erase")
   expect all_notes(tab) == ["345", "5", "2356", "2356", "45", "", "4"]
 }

@@ -1,22 +1,24 @@
 import test_tabs { css, open_tab }
 import ./catalog { load, nest_count }
-import ./helpers { all_notes, ant_in, enter, first_notes, note, notes_in, select, strike }
+import ./helpers {
+  all_notes, ant_in, copy_save_unheard, enter, first_notes, note, notes_in, notes_with_a_5, select,
+  strike,
+}
 import ./pencil { pencil_all }
 
 test "entering a number and rubbing it out are one move, which is saved" with test_tabs {
   tab = open_tab("/")
-  rubbed: List<Text> = ["", "4", "2346", "12346", "45", "1234", "4"]
   tab.click("Pencil all")
   if each(true, false) { tab.click("Enter 5") } else { tab.press("5") }
-  expect all_notes(tab) == rubbed and tab.texts(css(".chamber .ant")) == ["5"]
+  expect all_notes(tab) == notes_with_a_5 and tab.texts(css(".chamber .ant")) == ["5"]
   tab.click("Undo")
   expect all_notes(tab) == first_notes and ant_in(tab, 0) == ""
   tab.click("Redo")
-  expect all_notes(tab) == rubbed
+  expect all_notes(tab) == notes_with_a_5
   tab.reload()
-  expect all_notes(tab) == rubbed and ant_in(tab, 0) == "5"
+  expect all_notes(tab) == notes_with_a_5 and ant_in(tab, 0) == "5"
   tab.click("Erase")
-  expect notes_in(tab, 0) == "345" and all_notes(tab)[1..] == rubbed[1..]
+  expect notes_in(tab, 0) == "345" and all_notes(tab)[1..] == notes_with_a_5[1..]
 }
 
 test "a line with no clue keeps its notes" with test_tabs {
@@ -123,7 +125,7 @@ test "a repeat is rubbed out once the marks or strikes rule it out" with test_ta
 test "rubbing out goes by the newest save, even if this tab wasn't told of it" with test_tabs {
   (tab, other) = (open_tab("/"), open_tab("/", browser: "other"))
   note(other, 1, [4, 5])
-  tab.store(:local, "honeypot-tunnels", other.stored(:local, "honeypot-tunnels"), is_heard: false)
+  copy_save_unheard(other, tab)
   enter(tab, 0, 5)
   expect notes_in(tab, 1) == "4"
 }

@@ -1,5 +1,8 @@
 import test_tabs { css, open_tab }
-import ./helpers { ant_in, enter, nest_name, note, notes_in, solve_first_nest }
+import ./helpers {
+  ant_in, copy_save_unheard, enter, nest_name, note, notes_in, open_picker, save_key,
+  solve_first_nest,
+}
 
 with test_tabs
 
@@ -24,7 +27,7 @@ test "a nest isn't solved by notes, or by being full" {
   expect not tab.is_visible("The larder is full!")
   enter(tab, 6, 3)
   expect not tab.is_visible("The larder is full!")
-  tab.click(css("#nest-name"))
+  open_picker(tab)
   expect tab.is_visible("0 of 100 solved") and tab.is_visible("Nest 1, started")
 }
 
@@ -45,13 +48,13 @@ const first_release_save = `{"sheets":[[2,{"marks":[{"number":3,"notes":{"bits":
 
 test "a save from the first release still means what it did" {
   tab = open_tab("/")
-  tab.store(:local, "honeypot-tunnels", first_release_save)
+  tab.store(:local, save_key, first_release_save)
   tab.reload()
   expect nest_name(tab) == "Nursery · 2" and ant_in(tab, 0) == "3" and ant_in(tab, 6) == "6"
   expect [1, 2, 3].map(chamber => notes_in(tab, chamber)) == ["135", "236", "456"]
   tab.click("Clue 9 east")
   expect tab.texts(css(".traced .combination[aria-pressed=true]")) == ["3 6"]
-  tab.click(css("#nest-name"))
+  open_picker(tab)
   expect tab.is_visible("Nest 1, solved") and tab.is_visible("Nest 2, started")
 }
 
@@ -68,7 +71,7 @@ test "a damaged save gives a blank nest that can be played" {
     `{"sheets":[[1,{"marks":[{"number":3}]}]]}`,
   )
   tab = open_tab("/")
-  tab.store(:local, "honeypot-tunnels", damaged)
+  tab.store(:local, save_key, damaged)
   tab.reload()
   enter(tab, 6, 2)
   expect tab.texts(css(".chamber .ant")) == ["2"]
@@ -107,7 +110,6 @@ test "a restart can still be undone after another tab has played in another nest
   expect ant_in(first, 0) == "5" and ant_in(second, 0) == "3"
 }
 
-// A tab isn't told of saves while the browser has it frozen.
 test "a tab that missed another's save doesn't erase that tab's marks" {
   (button, ants) = each(("Enter 2", "2 6"), ("Undo", "5 6"), ("Redo", "5 6"), ("Fill it in", "5 6"))
   (tab, other) = (open_tab("/"), open_tab("/", browser: "other"))
@@ -117,7 +119,7 @@ test "a tab that missed another's save doesn't erase that tab's marks" {
 
   enter(other, 0, 5)
   enter(other, 3, 6)
-  tab.store(:local, "honeypot-tunnels", other.stored(:local, "honeypot-tunnels"), is_heard: false)
+  copy_save_unheard(other, tab)
   tab.click(button)
   tab.reload()
   expect tab.texts(css(".chamber .ant")).join(" ") == ants

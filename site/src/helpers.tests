@@ -36,6 +36,9 @@ pub fn all_notes(tab: BrowserTab) -> List<Text> {
 // What Pencil all writes in the first nest.
 pub const first_notes: List<Text> = ["345", "45", "23456", "123456", "45", "1234", "4"]
 
+// What's left of those once a 5 is entered in chamber 0.
+pub const notes_with_a_5: List<Text> = ["", "4", "2346", "12346", "45", "1234", "4"]
+
 pub fn strike(tab: BrowserTab, clue: Str, combination: Str) {
   tab.click("Clue {clue}")
   tab.click(css(".traced .combination", text: combination))
@@ -53,3 +56,19 @@ pub fn solve_first_nest(tab: BrowserTab) {
 }
 
 pub fn nest_name(tab: BrowserTab) -> Text { tab.texts(css("#nest-name")).join("") }
+
+pub fn open_picker(tab: BrowserTab) { tab.click(css("#nest-name")) }
+
+// `cell` is a nest's label in the picker, such as "Nest 2, untouched".
+pub fn choose(tab: BrowserTab, cell: Str) {
+  open_picker(tab)
+  tab.click(cell)
+}
+
+pub const save_key = "honeypot-tunnels"
+
+// Gives a tab the save from another browser, and doesn't tell it. A tab misses a save like that
+// while its own browser has it frozen.
+pub fn copy_save_unheard(from: BrowserTab, to: BrowserTab) {
+  to.store(:local, save_key, from.stored(:local, save_key), is_heard: false)
+}

@@ -1,6 +1,7 @@
 import test_tabs { BrowserTab, css, open_tab }
 import ./helpers {
-  all_notes, ant_in, enter, first_notes, note, notes_in, select, selection, strike,
+  all_notes, ant_in, choose, copy_save_unheard, enter, first_notes, note, notes_in, select,
+  selection, strike,
 }
 
 with test_tabs
@@ -94,10 +95,7 @@ test "a refusal goes once it could be out of date, or a hint is asked for" {
     1 => tab.click("Erase")
     2 => enter(open_tab("/"), 1, 4)
     3 => tab.click("Hint")
-    else => {
-      tab.click(css("#nest-name"))
-      tab.click("Nest 2, untouched")
-    }
+    else => choose(tab, "Nest 2, untouched")
   }
 
   expect refusal_text(tab) == ""
@@ -108,7 +106,7 @@ test "pencilling goes by the newest save, even if this tab wasn't told of it" {
   enter(tab, 0, 4)
   select(tab, 1)
   enter(other, 0, 5)
-  tab.store(:local, "honeypot-tunnels", other.stored(:local, "honeypot-tunnels"), is_heard: false)
+  copy_save_unheard(other, tab)
   tab.click(each("Pencil in", "Pencil all"))
   expect ant_in(tab, 0) == "5" and notes_in(tab, 1) == "4"
 }

@@ -1,12 +1,7 @@
-import test_tabs { BrowserTab, css, open_tab }
-import ./helpers { ant_in, enter, nest_name, selection, solve_first_nest }
+import test_tabs { css, open_tab }
+import ./helpers { ant_in, choose, enter, nest_name, open_picker, selection, solve_first_nest }
 
 with test_tabs
-
-fn choose(tab: BrowserTab, cell: Str) {
-  tab.click(css("#nest-name"))
-  tab.click(cell)
-}
 
 test "each nest keeps its own marks, and the picker shows how far each has got" {
   tab = open_tab("/")
@@ -20,7 +15,7 @@ test "each nest keeps its own marks, and the picker shows how far each has got" 
   choose(tab, "Nest 100, started")
   expect tab.texts(css(".chamber .ant")) == ["3"]
   expect tab.count(css(".in_reach")) == 0
-  tab.click(css("#nest-name"))
+  open_picker(tab)
   expect tab.is_visible("1 of 100 solved") and tab.count(css(".comb button")) == 100
 }
 

@@ -1,7 +1,7 @@
 import random { Rng }
 import test_tabs { BoundingBox, BrowserTab, css, open_blank_tab, open_tab }
 import ./catalog { load }
-import ./helpers { notes_in, select, selection, solve_first_nest }
+import ./helpers { choose, notes_in, select, selection, solve_first_nest }
 
 with test_tabs
 
@@ -183,10 +183,6 @@ test "a finish is scrolled to when a press brings it up, and at no other time" {
   at_the_foot = nest_and_pad(tab)
   tab.tap(css(".entry:last-child .combination"))
   expect tab.is_enabled("Undo") and nest_and_pad(tab) == at_the_foot
-  for cell in ["Nest 2, untouched", "Nest 1, solved"] {
-    tab.click(css("#nest-name"))
-    tab.click(cell)
-  }
-
+  for cell in ["Nest 2, untouched", "Nest 1, solved"] { choose(tab, cell) }
   expect is_in_view(tab, css(".finish"), 553)
 }
