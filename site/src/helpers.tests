@@ -5,7 +5,7 @@
 //         2    3    4
 //           5    6    5w
 //            9ne  10nw
-import test_tabs { BrowserTab, css }
+import test_tabs { BrowserTab, css, open_blank_tab }
 
 pub fn select(tab: BrowserTab, chamber: Int) { tab.click(css("#chamber-{chamber}")) }
 
@@ -71,4 +71,27 @@ pub const save_key = "honeypot-tunnels"
 // while its own browser has it frozen.
 pub fn copy_save_unheard(from: BrowserTab, to: BrowserTab) {
   to.store(:local, save_key, from.stored(:local, save_key), is_heard: false)
+}
+
+// A window's size, in pixels.
+pub data Screen { width: Int, height: Int }
+
+pub const narrow_phone = Screen { width: 360, height: 640 }
+pub const short_phone = Screen { width: 375, height: 553 }
+
+// This is the size that `open_tab` gives.
+pub const desktop = Screen { width: 1280, height: 800 }
+
+pub fn open_phone(screen: Screen, nest: Int = 1, has_touch: Bool = true) -> BrowserTab {
+  tab = open_blank_tab()
+  if has_touch { tab.add_touch_screen() }
+  tab.resize(screen.width, screen.height)
+  tab.visit("/?nest={nest}")
+  tab
+}
+
+// Whether all of the target is inside the window.
+pub fn is_in_view(tab: BrowserTab, target: Str, screen: Screen) -> Bool {
+  box = tab.bounding_box(target)
+  0.0 <= box.x <= F64(screen.width) - box.width and 0.0 <= box.y <= F64(screen.height) - box.height
 }

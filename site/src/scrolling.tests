@@ -1,17 +1,12 @@
 import random { Rng }
-import test_tabs { BoundingBox, BrowserTab, css, open_blank_tab, open_tab }
+import test_tabs { BoundingBox, BrowserTab, css, open_tab }
 import ./catalog { load }
-import ./helpers { choose, notes_in, select, selection, solve_first_nest }
+import ./helpers {
+  Screen, choose, desktop, is_in_view, narrow_phone, notes_in, open_phone, select, selection,
+  short_phone, solve_first_nest,
+}
 
 with test_tabs
-
-fn open_phone(width: Int, height: Int, nest: Int = 1) -> BrowserTab {
-  tab = open_blank_tab()
-  tab.add_touch_screen()
-  tab.resize(width, height)
-  tab.visit("/?nest={nest}")
-  tab
-}
 
 const to_the_foot = 5000.0
 
@@ -23,7 +18,7 @@ fn nest_and_pad(tab: BrowserTab) -> List<BoundingBox> {
 
 test "at the foot of the page, the pad stays put through two notes and a selection" {
   set_time_limit(120s)
-  tab = open_phone(360, 640)
+  tab = open_phone(narrow_phone)
   select(tab, 3)
   tab.click("Notes")
   scroll(tab, to_the_foot)
@@ -39,17 +34,12 @@ test "at the foot of the page, the pad stays put through two notes and a selecti
 
 test "the pad stays put when a key, or a button that then goes, shortens the page" {
   set_time_limit(120s)
-  tab = open_phone(360, 640)
+  tab = open_phone(narrow_phone)
   tab.tap("Hint")
   scroll(tab, to_the_foot)
   places = nest_and_pad(tab)
   if each(false, true) { tab.press("4") } else { tab.tap("Fill it in") }
   expect tab.count(css(".chamber .ant")) == 1 and nest_and_pad(tab) == places
-}
-
-fn is_in_view(tab: BrowserTab, target: Str, height: Int) -> Bool {
-  box = tab.bounding_box(target)
-  0.0 <= box.y and box.y + box.height <= F64(height)
 }
 
 // Something that selects a chamber, or changes marks or strikes.
@@ -73,7 +63,8 @@ test "however the page is scrolled, no selection, mark or strike moves the nest 
     (900, 540, 100),
     (1280, 600, 6),
   )
-  tab = open_phone(width, height, nest: nest)
+  screen = Screen { width, height }
+  tab = open_phone(screen, nest: nest)
   var rng = random.new(nest), taps = 0
   for _ in 0..6 {
     scroll(tab, to_the_foot)
@@ -81,7 +72,7 @@ test "however the page is scrolled, no selection, mark or strike moves the nest 
     places = nest_and_pad(tab)
     for _ in 0..8 {
       control = any_control(tab, edit rng)
-      if tab.count(control) == 0 or not is_in_view(tab, control, height) { continue }
+      if tab.count(control) == 0 or not is_in_view(tab, control, screen) { continue }
       tab.tap(control)
       taps += 1
       expect nest_and_pad(tab) == places
@@ -93,20 +84,20 @@ test "however the page is scrolled, no selection, mark or strike moves the nest 
 
 test "on a short phone, a hint and its chamber are in view" {
   set_time_limit(120s)
-  tab = open_phone(375, 553)
+  tab = open_phone(short_phone)
   tab.tap("Hint")
   for part in [css(".hint p"), "Fill it in", css("#chamber-6")] {
-    expect is_in_view(tab, part, 553)
+    expect is_in_view(tab, part, short_phone)
   }
 }
 
 test "a double tap on Hint enters no number, wherever on the button it lands" {
   set_time_limit(120s)
-  tab = open_phone(375, 553)
+  tab = open_phone(short_phone)
   hint = tab.bounding_box("Hint")
   tab.point_at("Hint", hint.width * each(0.5, 0.9), hint.height * each(0.5, 0.9))
   tab.double_click("Hint")
-  expect tab.count(css(".chamber .ant")) == 0 and is_in_view(tab, "Fill it in", 553)
+  expect tab.count(css(".chamber .ant")) == 0 and is_in_view(tab, "Fill it in", short_phone)
 }
 
 test "on a wide screen, Hint scrolls nothing" {
@@ -114,29 +105,30 @@ test "on a wide screen, Hint scrolls nothing" {
   tab = open_tab("/?nest={each(1, 100)}")
   places = nest_and_pad(tab)
   tab.click("Hint")
-  expect is_in_view(tab, css(".hint"), 800) and nest_and_pad(tab) == places
+  expect is_in_view(tab, css(".hint"), desktop) and nest_and_pad(tab) == places
 }
 
 test "on a phone, the finish is in view" {
   set_time_limit(120s)
-  (width, height) = each((375, 553), (360, 640))
-  tab = open_phone(width, height)
+  screen = each(short_phone, narrow_phone)
+  tab = open_phone(screen)
   solve_first_nest(tab)
-  expect is_in_view(tab, css(".finish h2", text: "The larder is full!"), height)
-  expect is_in_view(tab, "Next nest", height)
+  expect is_in_view(tab, css(".finish h2", text: "The larder is full!"), screen)
+  expect is_in_view(tab, "Next nest", screen)
 }
 
 // Whether the target is so near the top or the foot of the window that less scrolling would cut it.
-fn is_at_an_edge(tab: BrowserTab, target: Str, height: Int) -> Bool {
+fn is_at_an_edge(tab: BrowserTab, target: Str, screen: Screen) -> Bool {
   box = tab.bounding_box(target)
-  min(box.y, F64(height) - box.y - box.height) < 8.0
+  min(box.y, F64(screen.height) - box.y - box.height) < 8.0
 }
 
 test "from any scroll, a press shows all of its message, and scrolls no further than it needs to" {
   set_time_limit(5m)
   (width, height, nest) =
     each((375, 553, 1), (375, 553, 100), (360, 640, 100), (844, 390, 8), (932, 430, 100))
-  tab = open_phone(width, height, nest: nest)
+  screen = Screen { width, height }
+  tab = open_phone(screen, nest: nest)
   var rng = random.new(nest)
   answer = load(nest).answer
   for chamber in 1..answer.size {
@@ -161,19 +153,19 @@ test "from any scroll, a press shows all of its message, and scrolls no further 
       scroll(tab, -to_the_foot)
       if round > 0 { scroll(tab, F64(rng.below(600))) }
       places = nest_and_pad(tab)
-      if round < 2 and is_in_view(tab, button, height) { tab.tap(button) } else { tab.press(key) }
+      if round < 2 and is_in_view(tab, button, screen) { tab.tap(button) } else { tab.press(key) }
       if message == "" { continue }
       var shown: List<Text> = [css(message)]
       if message == ".hint" and width < height { shown.push(css("#chamber-0")) }
-      expect shown.all(part => is_in_view(tab, part, height))
-      expect nest_and_pad(tab) == places or shown.any(part => is_at_an_edge(tab, part, height))
+      expect shown.all(part => is_in_view(tab, part, screen))
+      expect nest_and_pad(tab) == places or shown.any(part => is_at_an_edge(tab, part, screen))
     }
   }
 }
 
 test "a finish is scrolled to when a press brings it up, and at no other time" {
   set_time_limit(120s)
-  tab = open_phone(375, 553)
+  tab = open_phone(short_phone)
   places = nest_and_pad(tab)
   solve_first_nest(open_tab("/"))
   expect tab.is_visible(css(".finish")) and nest_and_pad(tab) == places
@@ -184,5 +176,5 @@ test "a finish is scrolled to when a press brings it up, and at no other time" {
   tab.tap(css(".entry:last-child .combination"))
   expect tab.is_enabled("Undo") and nest_and_pad(tab) == at_the_foot
   for cell in ["Nest 2, untouched", "Nest 1, solved"] { choose(tab, cell) }
-  expect is_in_view(tab, css(".finish"), 553)
+  expect is_in_view(tab, css(".finish"), short_phone)
 }
