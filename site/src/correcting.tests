@@ -2,7 +2,7 @@ import random
 import test_tabs { css, open_tab }
 import ./catalog { load }
 import ./helpers {
-  all_notes, ant_in, copy_save_unheard, enter, first_notes, note, notes_in, notes_with_a_5,
+  all_notes, ant_in, choose, copy_save_unheard, enter, first_notes, note, notes_in, notes_with_a_5,
   save_key, select,
 }
 
@@ -114,4 +114,23 @@ test "no note comes back after another tab's move, even if this one wasn't told"
   copy_save_unheard(other, tab)
   tab.click("Erase")
   expect all_notes(tab) == ["345", "5", "2356", "2356", "45", "", "4"]
+}
+
+test "no note comes back after a change of nest" with test_tabs {
+  tab = open_tab("/")
+  tab.click("Pencil all")
+  enter(tab, 0, 4)
+  for cell in ["Nest 2, untouched", "Nest 1, started"] { choose(tab, cell) }
+  tab.press("5")
+  expect ant_in(tab, 0) == "5" and all_notes(tab) == ["", "5", "236", "1236", "45", "1234", "4"]
+}
+
+test "a slip can still be corrected after Show what fits and Hint" with test_tabs {
+  tab = open_tab("/")
+  tab.click("Pencil all")
+  enter(tab, 0, 4)
+  for control in ["Show what fits", "Hint"] { tab.click(control) }
+  expect tab.is_visible(css(".hint"))
+  tab.click("Erase")
+  expect not tab.is_visible(css(".hint")) and all_notes(tab) == first_notes
 }

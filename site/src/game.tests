@@ -20,6 +20,15 @@ test "a solved nest is counted once, and leads to the next" {
   expect tab.count(css(".chamber .ant")) == 0 and tab.is_disabled("Undo")
 }
 
+test "the last nest to be solved leads to no other" {
+  others = List.filled_by(99, i => "{i + 2}").join(",")
+  tab = open_tab("/")
+  tab.store(:local, save_key, `{"solved":[` + others + "]}")
+  solve_first_nest(tab)
+  expect tab.has_text(css(".finish"), "You've solved 100 of 100 nests.")
+  expect not tab.is_visible("Next nest")
+}
+
 test "a nest isn't solved by notes, or by being full" {
   tab = open_tab("/")
   for chamber, drops in [5, 4, 2, 6, 5, 1] { enter(tab, chamber, drops) }

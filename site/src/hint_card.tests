@@ -26,6 +26,12 @@ test "Fill it in rubs out its number's notes, in the same move" {
   expect ant_in(tab, 6) == "" and notes_in(tab, 4) == "45" and notes_in(tab, 5) == "14"
 }
 
+test "Fill it in enters a number while Notes is on, and leaves that on" {
+  tab = open_tab("/")
+  for button in ["Notes", "Hint", "Fill it in"] { tab.click(button) }
+  expect ant_in(tab, 6) == "4" and tab.attribute("Notes", "aria-pressed") == "true"
+}
+
 test "a hint names each clue that it needs" {
   // The 9 southwest ends in 4, 5 or 6, and the 5 west starts with 1, 2, 3 or 4.
   tab = open_tab("/")

@@ -1,7 +1,7 @@
 import test_tabs { BrowserTab, css, open_tab }
 import ./helpers {
   all_notes, ant_in, choose, copy_save_unheard, enter, first_notes, note, notes_in, select,
-  selection, strike,
+  selection, solve_first_nest, strike,
 }
 
 with test_tabs
@@ -99,6 +99,33 @@ test "a refusal goes once it could be out of date, or a hint is asked for" {
   }
 
   expect refusal_text(tab) == ""
+}
+
+test "a refusal takes the place of a hint" {
+  tab = open_tab("/")
+  for button in ["Pencil all", "Hint"] { tab.click(button) }
+  expect tab.is_visible(css(".hint"))
+  tab.click("Pencil all")
+  expect not tab.is_visible(css(".hint"))
+  expect refusal_text(tab) == "Every chamber already has a number or notes."
+}
+
+test "a refusal shows with the finish" {
+  tab = open_tab("/")
+  solve_first_nest(tab)
+  tab.click("Pencil all")
+  expect tab.is_visible("The larder is full!")
+  expect refusal_text(tab) == "Every chamber already has a number or notes."
+}
+
+test "a refusal stays through presses that change neither the marks nor the selection" {
+  tab = open_tab("/")
+  enter(tab, 0, 3)
+  tab.click("Pencil in")
+  tab.click("Enter 3")
+  expect refusal_text(tab) == "This chamber has a number, so there's nothing to pencil in."
+  select(tab, 0)
+  expect refusal_text(tab) == "This chamber has a number, so there's nothing to pencil in."
 }
 
 test "pencilling goes by the newest save, even if this tab wasn't told of it" {

@@ -1,5 +1,7 @@
 import test_tabs { css, open_tab }
-import ./helpers { ant_in, choose, enter, nest_name, open_picker, selection, solve_first_nest }
+import ./helpers {
+  ant_in, choose, enter, nest_name, notes_in, open_picker, selection, solve_first_nest,
+}
 
 with test_tabs
 
@@ -42,4 +44,15 @@ test "choosing the nest that's open keeps its history" {
   enter(tab, 0, 5)
   choose(tab, "Nest 1, started")
   expect tab.is_enabled("Undo")
+}
+
+test "Notes and a shut list follow the player to another nest, but don't outlast a reload" {
+  tab = open_tab("/")
+  for button in ["Notes", "Combinations"] { tab.click(button) }
+  choose(tab, "Nest 2, untouched")
+  tab.press("3")
+  expect notes_in(tab, 0) == "3" and not tab.is_visible(css(".combination"))
+  tab.reload()
+  tab.press("4")
+  expect ant_in(tab, 0) == "4" and tab.is_visible(css(".combination"))
 }
