@@ -1,5 +1,6 @@
 import random
 import ./catalog { Puzzle, load }
+import ./plain_fitting { plainly_fitting }
 import ./sheet { Mark }
 
 test "a chamber behind a six is free of that clue, unless the clue is broken" {
@@ -18,41 +19,6 @@ test "a strike counts only for its own clue" {
   expect what_fits(nest, sheet, 0).list() == [3, 4, 5]
   sheet.toggle_strike(Strike { clue: 2, set: DropSet.of([3, 6]) })
   expect what_fits(nest, sheet, 0).list() == [4, 5]
-}
-
-// The rule as it's worded, which tries every filling and shares no code with the page.
-pub fn plainly_fitting(nest: Nest, sheet: Sheet, chamber: Size) -> List<Drops> {
-  var left = copy amounts
-  for clue in nest.clues {
-    depth = clue.chambers.find(chamber) else continue
-    var fillings: List<List<Drops>> = [[]]
-    for crossed in clue.chambers {
-      choices = choices_of(sheet.marks[crossed])
-      fillings = fillings.flat_map(start => choices.map(drops => start + [drops]))
-    }
-
-    fillings.retain(ants => is_plainly_allowed(ants, clue, sheet.strikes))
-    left.retain(drops => fillings.any(ants => ants[depth] == drops))
-  }
-
-  left
-}
-
-fn choices_of(mark: Mark) -> List<Drops> {
-  if mark.number is some(number) { return [number] }
-  if mark.notes.is_empty() { amounts } else { mark.notes.list() }
-}
-
-fn is_plainly_allowed(ants: [Drops], clue: Clue, strikes: [Strike]) -> Bool {
-  var seen = List<Drops>()
-  for drops in ants {
-    if seen.has(drops) { return false }
-    seen.push(drops)
-    if drops == 6 { break }
-  }
-
-  seen.sum() == clue.total
-    and not strikes.any(strike => strike.clue == clue.id and strike.set.list() == seen.sorted())
 }
 
 // Most of the marks are right, since nothing fits among marks that are all drawn at random.
