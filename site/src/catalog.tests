@@ -41,7 +41,7 @@ fn fingerprint(nest: Nest) -> Text {
 }
 
 // The nests that players' saves and links were made with, ten to a row. If one stops matching, put
-// the nest back, and don't change its entry here.
+// the nest back, and don't change its fingerprint here.
 const published = """
   5a56f2a0 7559192c 40cc2ee4 32366323 75116006 5433a762 54035615 1bbfb1ec f7f5f176 e0d3e36e
   7b09977c 46c71409 217e13cf fb0c5501 54f555b9 8450476f b879521c 723ba80c 43db3d30 d883a4bf

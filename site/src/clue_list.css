@@ -25,7 +25,7 @@ ul {
   padding: 0;
 }
 
-.entry {
+.clue-row {
   display: grid;
   grid-template-columns: 3.4rem 1fr;
   align-items: center;
@@ -107,7 +107,7 @@ p {
 @media (max-width: 54rem) {
   .traced { order: -1; }
   h2 button { padding: 0.25rem 0.6rem; font-size: 1rem; }
-  .entry { grid-template-columns: 2.75rem 1fr; gap: 0.25rem; padding: 0.3rem 0.4rem; }
+  .clue-row { grid-template-columns: 2.75rem 1fr; gap: 0.25rem; padding: 0.3rem 0.4rem; }
   .combination { padding-block: 0.15rem; }
   p { font-size: 0.75rem; line-height: 1.25; }
 }

@@ -18,7 +18,7 @@ pub view ClueList() {
     </h2>
     if game.is_list_open {
       <ul>
-        for clue in game.nest.clues_through(game.selected) { <Entry clue={clue}/> }
+        for clue in game.nest.clues_through(game.selected) { <ClueRow clue={clue}/> }
       </ul>
       <p class="tip">
         "These clues cross the selected chamber. The numbers may come in any order, but a 6 is always last. Press a combination to strike it out."
@@ -27,14 +27,14 @@ pub view ClueList() {
   </section>
 }
 
-view Entry(clue: Clue) {
+view ClueRow(clue: Clue) {
   numbers = clue.along(game.sheet.numbers())
   verdict = judge(clue.total, numbers)
   possible = game.sheet.combinations_for(clue)
   is_plugged = clue.chambers[furthest_reach(numbers)..].has(game.selected)
   is_traced = game.traced.has(clue)
 
-  <li id="entry-{clue.id}" class="entry" class.traced={is_traced}>
+  <li id="clue-row-{clue.id}" class="clue-row" class.traced={is_traced}>
     <button
       class="plain trace"
       aria-label="Trace {wording.clue_name(clue)}"
@@ -51,11 +51,11 @@ view Entry(clue: Clue) {
           <Combination strike={Strike { clue: clue.id, set }}/>
         }
       </div>
-      <p class="progress" class.trouble={possible.is_empty()}>
+      <p class="summary" class.trouble={possible.is_empty()}>
         if verdict == :open and possible.is_empty() {
           "Your notes leave no combination."
         } else {
-          {wording.progress(clue.total, numbers)}
+          {wording.clue_summary(clue.total, numbers)}
         }
       </p>
       if is_plugged {

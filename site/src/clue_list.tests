@@ -9,26 +9,26 @@ import ./sheet { Mark, Sheet }
 with test_tabs
 
 // Clue 1 is the 10 that points southwest, through chambers 1, 3 and 5.
-fn listed(tab: BrowserTab) -> List<Text> { tab.texts(css("#entry-1 .combination")) }
+fn listed(tab: BrowserTab) -> List<Text> { tab.texts(css("#clue-row-1 .combination")) }
 
-fn progress(tab: BrowserTab) -> Text { tab.texts(css("#entry-1 .progress")).join("") }
+fn summary(tab: BrowserTab) -> Text { tab.texts(css("#clue-row-1 .summary")).join("") }
 
 test "the list has the clues that cross the selected chamber" {
   tab = open_tab("/")
-  expect tab.texts(css(".entry .trace")) == ["7", "9", "10"]
-  expect tab.texts(css("#entry-0 .combination")) == ["1 6", "2 5", "3 4"]
+  expect tab.texts(css(".clue-row .trace")) == ["7", "9", "10"]
+  expect tab.texts(css("#clue-row-0 .combination")) == ["1 6", "2 5", "3 4"]
   select(tab, 5)
-  expect tab.texts(css(".entry .trace")) == ["10", "5"]
+  expect tab.texts(css(".clue-row .trace")) == ["10", "5"]
 }
 
 test "pressing a clue opens its list, even when the list was shut" {
   tab = open_tab("/")
   tab.click("Combinations")
-  expect tab.count(css(".entry")) == 0
+  expect tab.count(css(".clue-row")) == 0
   tab.click("Clue 10 southwest")
   expect selection(tab) == "chamber-1"
   expect listed(tab) == ["1 3 6", "1 4 5", "2 3 5", "4 6"]
-  expect progress(tab) == "3 chambers long."
+  expect summary(tab) == "3 chambers long."
 }
 
 test "a number drops only the combinations that it rules out, and erasing brings them back" {
@@ -36,7 +36,7 @@ test "a number drops only the combinations that it rules out, and erasing brings
   enter(tab, 5, 2)
   expect listed(tab) == ["2 3 5", "4 6"]
   enter(tab, 1, 3)
-  expect listed(tab) == ["2 3 5"] and progress(tab) == "3 so far, 7 to go."
+  expect listed(tab) == ["2 3 5"] and summary(tab) == "3 so far, 7 to go."
   tab.click("Erase")
   expect listed(tab) == ["2 3 5", "4 6"]
 }
@@ -46,7 +46,7 @@ test "notes narrow the list too, but never break a clue" {
   note(tab, 3, [1, 6])
   expect listed(tab) == ["1 3 6", "1 4 5", "4 6"]
   note(tab, 1, [2])
-  expect listed(tab).is_empty() and progress(tab) == "Your notes leave no combination."
+  expect listed(tab).is_empty() and summary(tab) == "Your notes leave no combination."
   expect tab.is_visible("Clue 10 southwest")
 }
 
@@ -68,34 +68,34 @@ test "a clue says how it stands" {
   tab = open_tab("/")
   enter(tab, 1, first)
   enter(tab, 3, second)
-  expect progress(tab) == sentence
+  expect summary(tab) == sentence
 }
 
 test "a clue that's met by its whole tunnel doesn't speak of a plug" {
   tab = open_tab("/")
   for (chamber, drops) in [(1, 2), (3, 3), (5, 5)] { enter(tab, chamber, drops) }
-  expect progress(tab) == "Met."
+  expect summary(tab) == "Met."
 }
 
 test "a clue whose first chamber is empty speaks of a six that plugs anything" {
   tab = open_tab("/")
   enter(tab, 5, 6)
-  expect progress(tab) == "3 chambers long."
+  expect summary(tab) == "3 chambers long."
   enter(tab, 3, 6)
-  expect progress(tab) == "3 chambers long. A 6 plugs the 2nd."
+  expect summary(tab) == "3 chambers long. A 6 plugs the 2nd."
 }
 
 test "the plug can be anywhere in the longest tunnel" {
   (depth, place) = each((2, "3rd"), (3, "4th"), (7, "8th"))
   numbers: List<Drops?> = List.filled_by(9, i => if i == depth { 6 } else { none })
-  expect wording.progress(12, numbers) == "9 chambers long. A 6 plugs the {place}."
+  expect wording.clue_summary(12, numbers) == "9 chambers long. A 6 plugs the {place}."
 }
 
 test "a combination is struck out for one clue only, and can be brought back" {
   tab = open_tab("/")
   select(tab, 3)
   struck = css(".combination[aria-pressed=true]")
-  tab.click(css("#entry-1 .combination", text: "1 4 5"))
+  tab.click(css("#clue-row-1 .combination", text: "1 4 5"))
   expect tab.texts(struck) == ["1 4 5"] and listed(tab).size == 4
   tab.click(struck)
   expect tab.count(struck) == 0
@@ -117,7 +117,7 @@ test "a clue says so when the selected chamber is behind its six" {
   enter(tab, 3, 6)
   expect tab.count(css(".uncounted")) == 0
   select(tab, 5)
-  expect tab.count(css(".uncounted")) == 1 and tab.is_visible(css("#entry-1 .uncounted"))
+  expect tab.count(css(".uncounted")) == 1 and tab.is_visible(css("#clue-row-1 .uncounted"))
 }
 
 // Mostly right numbers, with some notes, some gaps and a few mistakes.
@@ -136,7 +136,7 @@ fn half_done(answer: [Drops]) -> Sheet {
 fn read_back(tab: BrowserTab, clue: Clue, sheet: Sheet) {
   numbers = clue.along(sheet.numbers())
   verdict = judge(clue.total, numbers)
-  for part in ["#clue-{clue.id}", "#entry-{clue.id}"] {
+  for part in ["#clue-{clue.id}", "#clue-row-{clue.id}"] {
     expect tab.texts(css("{part} .signpost")) == ["{clue.total}"]
     expect tab.attribute(css("{part} .signpost path"), "transform")
       == "rotate({clue.mouth.direction.degrees})"
@@ -145,7 +145,7 @@ fn read_back(tab: BrowserTab, clue: Clue, sheet: Sheet) {
   }
 
   possible = sheet.combinations_for(clue).map(set => set.list().map(drops => "{drops}").join(" "))
-  expect tab.texts(css("#entry-{clue.id} .combination")) == possible.sorted()
+  expect tab.texts(css("#clue-row-{clue.id} .combination")) == possible.sorted()
 
   expect tab.count(css(".in_reach")) == furthest_reach(numbers)
   for depth, chamber in clue.chambers {

@@ -30,7 +30,7 @@ pub fn combinations(total: Int, options: [DropSet]) -> List<DropSet> {
   claim every set in result { set.total() == total }
   claim every i, set in result { not result[..i].has(set) }
 
-  every_set().filter(set => set.total() == total and fits(set, options))
+  every_set().filter(set => set.total() == total and can_arrange(set, options))
 }
 
 pub fn is_possible(total: Int, options: [DropSet]) -> Bool {
@@ -59,13 +59,13 @@ pub fn is_possible(total: Int, options: [DropSet]) -> Bool {
 }
 
 // Whether the amounts can be put in some order that is exactly the tunnel's counted stretch.
-fn fits(set: DropSet, options: [DropSet]) -> Bool {
+fn can_arrange(set: DropSet, options: [DropSet]) -> Bool {
   if options.is_empty() { return set.is_empty() }
 
   amounts.any(first => {
     if not (set.has(first) and options[0].has(first)) { return false }
     rest = set.minus(first)
-    if first == full { rest.is_empty() } else { fits(rest, options[1..]) }
+    if first == full { rest.is_empty() } else { can_arrange(rest, options[1..]) }
   })
 }
 
@@ -74,7 +74,7 @@ pub proof fn nothing_possible_is_dropped(ants: [Drops], options: [DropSet], tota
   require obeys(ants, options) and meets(ants, total)
   claim combinations(total, options).has(DropSet.of(counted(ants)))
 
-  a_counted_stretch_fits(ants, options, DropSet.of(counted(ants)))
+  a_counted_stretch_can_be_arranged(ants, options, DropSet.of(counted(ants)))
 }
 
 // A chamber that allowed nothing would leave no filling at all, but the list doesn't look behind a
@@ -96,6 +96,6 @@ pub proof fn the_list_is_exact(total: Int, options: [DropSet]) {
       }
     }
   } by {
-    a_counted_stretch_fits(ants, options, set)
+    a_counted_stretch_can_be_arranged(ants, options, set)
   }
 }

@@ -27,7 +27,7 @@ test "a number at the mouth is always counted" {
   expect listed(9, "6 ? ?").is_empty()
 }
 
-test "notes rule a combination out only when no order of it fits" {
+test "notes rule a combination out only when no order of it agrees with them" {
   expect listed(9, "12 12 ?") == ["126"]
   expect listed(9, "13 36 ?") == ["135", "36"]
 }

@@ -92,14 +92,21 @@ pub fn what_would_fit(nest: Nest, sheet: Sheet, chamber: Size) -> DropSet {
   options = sheet.options()
   prove leaves_a_choice(options)
   fitting = amounts.filter(drops => {
-    nest.clues.all(clue => allows(clue, chamber, drops, options, sheet.strikes))
+    nest.clues.all(clue => would_allow(clue, chamber, drops, options, sheet.strikes))
   })
 
   DropSet.of(fitting)
 }
 
-// A clue allows a number if writing it would leave something in the list that isn't struck out.
-fn allows(clue: Clue, chamber: Size, drops: Drops, options: [DropSet], strikes: [Strike]) -> Bool {
+// A clue would allow a number in a blank chamber if writing it there would leave something in the
+// list that isn't struck out.
+fn would_allow(
+  clue: Clue,
+  chamber: Size,
+  drops: Drops,
+  options: [DropSet],
+  strikes: [Strike],
+) -> Bool {
   proved require leaves_a_choice(options)
   claim result == has_room(clue, chamber, drops, options, strikes)
 

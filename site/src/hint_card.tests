@@ -99,9 +99,10 @@ test "a hint points out a wrong number or wrong notes first" {
 
 test "a hint points out a wrong strike once the notes that came of it are gone" {
   tab = open_tab("/")
-  struck = css("#entry-2 .combination[aria-pressed=true]")
+  struck = css("#clue-row-2 .combination[aria-pressed=true]")
   strike(tab, "9 east", "4 5")
-  expect tab.texts(struck) == ["4 5"] and tab.texts(css("#entry-2 .combination")) == ["3 6", "4 5"]
+  expect tab.texts(struck) == ["4 5"]
+    and tab.texts(css("#clue-row-2 .combination")) == ["3 6", "4 5"]
   expect tab.count(css(".broken")) == 0
   tab.click("Pencil in")
   expect notes_in(tab, 0) == "3"

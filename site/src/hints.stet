@@ -16,18 +16,23 @@ pub data Deduction { left: DropSet, reasons: List<Clue> }
 pub type Advice = wrong_number(Drops) | wrong_notes | wrong_strike(Strike) | deduce(Deduction)
 pub data Hint { chamber: Size, advice: Advice }
 
-// Whether this clue, read by itself, lets the chamber hold `drops`.
-spec fn allows(clue: Clue, chamber: Size, drops: Drops, options: [DropSet]) -> Bool {
+// Whether this clue, read by itself, would allow `drops` in the chamber if nothing were struck out.
+spec fn allows_ignoring_strikes(
+  clue: Clue,
+  chamber: Size,
+  drops: Drops,
+  options: [DropSet],
+) -> Bool {
   depth = clue.chambers.find(chamber) else return true
   clue.is_within(options.size) and could_hold(depth, drops, clue.total, clue.along(options))
 }
 
-// Whether `left` has just the amounts that the marks and each of these clues allow in the chamber.
+// Whether `left` has just the amounts that the marks and each of these clues leave for the chamber.
 spec fn leave(clues: [Clue], left: DropSet, chamber: Size, options: [DropSet]) -> Bool {
   chamber < options.size and every drops: Drops {
     left.has(drops)
       == (options[chamber].has(drops)
-        and every clue in clues { allows(clue, chamber, drops, options) })
+        and every clue in clues { allows_ignoring_strikes(clue, chamber, drops, options) })
   }
 }
 

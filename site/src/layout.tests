@@ -19,15 +19,16 @@ test "a phone shows the last nest at full width, the pad, the pencil buttons and
   expect board.width == 352.0 and board.height == 308.0
   for clue in load(100).nest.clues {
     tab.click(css("#clue-{clue.id}"))
-    expect is_in_view(tab, css("#entry-{clue.id}"), narrow_phone)
+    expect is_in_view(tab, css("#clue-row-{clue.id}"), narrow_phone)
   }
 
   // This is the tallest that a list gets: two rows, a plug, and the selected chamber behind it.
   enter(tab, 11, 6)
   select(tab, 10)
   tab.click("Clue 16 west")
-  expect tab.count(css("#entry-8 .combination")) == 3 and tab.is_visible(css("#entry-8 .uncounted"))
-  parts = ["h1", ".board", ".numbers", ".actions", ".pencil-tools", "#entry-8"]
+  expect tab.count(css("#clue-row-8 .combination")) == 3
+    and tab.is_visible(css("#clue-row-8 .uncounted"))
+  parts = ["h1", ".board", ".numbers", ".actions", ".pencil-tools", "#clue-row-8"]
   for part in parts { expect is_in_view(tab, css(part), narrow_phone) }
   expect tab.bounding_box(css(".board")).y == board.y
 }
@@ -38,7 +39,7 @@ test "on a phone, a hint about a strike leaves room for a row of its list" {
   strike(tab, "9 east", "3 6")
   tab.click("Hint")
   expect is_in_view(tab, "Restore it", narrow_phone)
-  expect is_in_view(tab, css(".entry.traced .combinations"), narrow_phone)
+  expect is_in_view(tab, css(".clue-row.traced .combinations"), narrow_phone)
 }
 
 test "on a phone, three notes take up most of their chamber's width, and stay inside it" {

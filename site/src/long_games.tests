@@ -44,9 +44,9 @@ fn click_for(tab: BrowserTab, chamber: Size, button: Str) {
 
 fn strike_by_place(tab: BrowserTab, clue: Size, choice: Int) {
   select(tab, clue)
-  listed = tab.texts(css("#entry-{clue} .combination"))
+  listed = tab.texts(css("#clue-row-{clue} .combination"))
   if listed.is_empty() { return }
-  tab.click(css("#entry-{clue} .combination", text: listed[choice % listed.size]))
+  tab.click(css("#clue-row-{clue} .combination", text: listed[choice % listed.size]))
 }
 
 fn digits(amounts: [Drops], separator: Str) -> Text {
@@ -68,8 +68,8 @@ fn compare(tab: BrowserTab, model: PlainGame) {
     select(tab, clue)
     listed = sheet.listed(clue)
     struck = listed.filter(set => sheet.struck.has((clue, set)))
-    expect tab.texts(css("#entry-{clue} .combination")) == listed.map(set => digits(set, " "))
-    expect tab.texts(css("#entry-{clue} .combination[aria-pressed=true]"))
+    expect tab.texts(css("#clue-row-{clue} .combination")) == listed.map(set => digits(set, " "))
+    expect tab.texts(css("#clue-row-{clue} .combination[aria-pressed=true]"))
       == struck.map(set => digits(set, " "))
   }
 }

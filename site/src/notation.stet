@@ -6,15 +6,15 @@ import ./nest { Mouth, Nest }
 pub fn read_nest(line: Str) -> Nest? {
   words = line.words().list()
   places = hexagon(words.count(word => word == "/") / 2)
-  entries = words.filter(word => word != "/")
-  if entries.size != places.size { return none }
+  cells = words.filter(word => word != "/")
+  if cells.size != places.size { return none }
 
   var chambers = List<Hex>(), totals = List<(Mouth, Int)>()
-  for i, entry in entries {
-    match entry {
+  for i, cell in cells {
+    match cell {
       "." => continue
       "o" => chambers.push(places[i])
-      else => totals.push(try read_clue(entry, places[i]))
+      else => totals.push(try read_clue(cell, places[i]))
     }
   }
 
@@ -22,9 +22,9 @@ pub fn read_nest(line: Str) -> Nest? {
   if nest.clues.any(clue => clue.chambers.is_empty()) { none } else { nest }
 }
 
-fn read_clue(entry: Str, place: Hex) -> (Mouth, Int)? {
+fn read_clue(cell: Str, place: Hex) -> (Mouth, Int)? {
   for direction in Direction.all {
-    if entry.strip_suffix(direction.code)?.to_int() is some(total) {
+    if cell.strip_suffix(direction.code)?.to_int() is some(total) {
       return (Mouth { place, direction }, total)
     }
   }
@@ -36,13 +36,13 @@ pub fn write_nest(nest: Nest) -> Text {
   radius = (nest.chambers.map(place => place.ring()).max() else 0) + 1
   rows = List.filled_by(2 * radius + 1, row => {
     places = hexagon(radius).filter(place => place.r == row - radius)
-    places.map(place => write_entry(nest, place)).join(" ")
+    places.map(place => write_cell(nest, place)).join(" ")
   })
 
   rows.join(" / ")
 }
 
-fn write_entry(nest: Nest, place: Hex) -> Text {
+fn write_cell(nest: Nest, place: Hex) -> Text {
   if nest.chambers.has(place) { return "o" }
   clue = nest.clues.first_where(it => it.mouth.place == place) else return "."
   "{clue.total}{clue.mouth.direction.code}"

@@ -49,7 +49,7 @@ fn any_control(tab: BrowserTab, edit rng: Rng) -> Text {
     3 => "#clue-{rng.below(tab.count(css(".clue")))}"
     4..=5 => ".numbers button:nth-child({1 + rng.below(6)})"
     6 => ".actions button:nth-child({1 + rng.below(4)}):enabled"
-    else => ".entry:first-child .combination:first-child"
+    else => ".clue-row:first-child .combination:first-child"
   })
 }
 
@@ -173,7 +173,7 @@ test "a finish is scrolled to when a press brings it up, and at no other time" {
   expect nest_and_pad(tab) == places
   scroll(tab, to_the_foot)
   at_the_foot = nest_and_pad(tab)
-  tab.tap(css(".entry:last-child .combination"))
+  tab.tap(css(".clue-row:last-child .combination"))
   expect tab.is_enabled("Undo") and nest_and_pad(tab) == at_the_foot
   for cell in ["Nest 2, untouched", "Nest 1, solved"] { choose(tab, cell) }
   expect is_in_view(tab, css(".finish"), short_phone)

@@ -45,7 +45,8 @@ fn length_and_plug(numbers: [Drops?]) -> Text {
 // The longest tunnels have nine chambers.
 const ordinals: List<Text> = ["1st", "2nd", "3rd", "4th", "5th", "6th", "7th", "8th"]
 
-pub fn progress(total: Int, numbers: [Drops?]) -> Text {
+// The sentence under a clue's list.
+pub fn clue_summary(total: Int, numbers: [Drops?]) -> Text {
   stretch = surely_counted(numbers)
   match judge(total, numbers) {
     :open if stretch.is_empty() => length_and_plug(numbers)
