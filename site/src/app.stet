@@ -37,13 +37,13 @@ view Page() {
       <Scenery/>
       <h1>"Honeypot Tunnels"</h1>
       <button id="nest-name" aria-haspopup="dialog" on.click={@is_picking = true}>
-        "{level_of(game.number).title} · {game.number}" <Icon name={icons.chevron_down}/>
+        "{level_of(game.nest_number).title} · {game.nest_number}" <Icon name={icons.chevron_down}/>
       </button>
       <button class="icon" aria-label="How to play" on.click={@is_reading_help = true}>"?"</button>
     </header>
     <main>
       <div class="nest">
-        <Board key={game.number}/>
+        <Board key={game.nest_number}/>
         <Reminder/>
       </div>
       <div class="panel">
@@ -54,7 +54,7 @@ view Page() {
           if game.hint is some(hint) { <HintCard advice={hint.advice}/> }
           if game.refusal is some(refusal) { <RefusalCard refusal={refusal}/> }
         </div>
-        <ClueList key={game.number}/>
+        <ClueList key={game.nest_number}/>
       </div>
     </main>
     if @is_picking { <Picker on.close={@is_picking = false}/> }
@@ -64,7 +64,7 @@ view Page() {
 }
 
 view Reminder() {
-  is_lesson = level_of(game.number) == :nursery
+  is_lesson = level_of(game.nest_number) == :nursery
 
   <div class="reminder" class.lesson={is_lesson}>
     if is_lesson { <Example ants={[2, 3, 6, 2, 5]}/> }

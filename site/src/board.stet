@@ -30,7 +30,7 @@ fn lighting(chamber: Size) -> Lighting {
 }
 
 pub view Board() {
-  level = level_of(game.number)
+  level = level_of(game.nest_number)
   edge = corner(level.radius)
 
   <svg

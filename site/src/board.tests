@@ -25,11 +25,11 @@ const clockwise: List<Text> = ["east", "southeast", "southwest", "west", "northw
 
 test "on the screen, each clue points the way that it's named, at every chamber that it counts" {
   set_time_limit(120s)
-  number = each(3, 100)
-  clues = load(number).nest.clues
+  nest_number = each(3, 100)
+  clues = load(nest_number).nest.clues
   expect Set.of(clues.map(clue => clue.mouth.direction)).size == 6
 
-  tab = open_tab("/?nest={number}")
+  tab = open_tab("/?nest={nest_number}")
   floors = tab.bounding_boxes(css(".chamber .floor"))
   signposts = tab.bounding_boxes(css(".clue path"))
   totals = tab.bounding_boxes(css(".clue text"))

@@ -24,13 +24,14 @@ table file_of(level: Level) -> Str {
   :queendom => queendom
 }
 
-pub fn numbers_in(level: Level) -> List<NestNumber> {
+pub fn nest_numbers_in(level: Level) -> List<NestNumber> {
   earlier = Level.all[..Int(level)].sum(it => file_of(it).lines().size)
   List.filled_by(file_of(level).lines().size, i => earlier + i + 1)
 }
 
-pub fn level_of(number: NestNumber) -> Level {
-  Level.all.first_where(level => numbers_in(level).has(number)) else panic("a nest is missing")
+pub fn level_of(nest_number: NestNumber) -> Level {
+  Level.all.first_where(level => nest_numbers_in(level).has(nest_number))
+    else panic("a nest is missing")
 }
 
 // The page can only open a nest that has exactly one answer.
@@ -40,9 +41,9 @@ pub type Puzzle { pub readonly nest: Nest, pub readonly answer: List<Drops> }
     if @nest.is_solved_by(other) { other == @answer }
   }
 
-pub fn load(number: NestNumber) -> Puzzle {
-  level = level_of(number)
-  line = file_of(level).lines()[number - numbers_in(level)[0]]
+pub fn load(nest_number: NestNumber) -> Puzzle {
+  level = level_of(nest_number)
+  line = file_of(level).lines()[nest_number - nest_numbers_in(level)[0]]
   nest = read_nest(line) else panic("a nest is misspelled")
   answer = solve(nest) else panic("a nest can't be solved")
   Puzzle { nest, answer }

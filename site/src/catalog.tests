@@ -2,7 +2,7 @@ import codec
 import sha256
 
 test "the levels share out the numbers from 1 to 100" {
-  ends = Level.all.map(level => (numbers_in(level)[0], numbers_in(level).last() else 0))
+  ends = Level.all.map(level => (nest_numbers_in(level)[0], nest_numbers_in(level).last() else 0))
   expect ends == [(1, 7), (8, 26), (27, 63), (64, 100)]
 }
 
@@ -13,11 +13,11 @@ test "every nest is solved without a guess, and has a six that hides an ant from
 
 // The claims about tunnels take it for granted that a place has one thing in it.
 test "no chamber or clue shares a place, and each nest is its level's size" {
-  number = each(1..=nest_count)
-  nest = load(number).nest
+  nest_number = each(1..=nest_count)
+  nest = load(nest_number).nest
   places = nest.chambers + nest.clues.map(clue => clue.mouth.place)
   expect Set.of(places).size == places.size
-  expect nest.chambers.map(place => place.ring()).max() == level_of(number).radius
+  expect nest.chambers.map(place => place.ring()).max() == level_of(nest_number).radius
 }
 
 test "each nest lists its chambers in reading order" {
@@ -56,6 +56,6 @@ const published = """
   """
 
 test "each number leads to the nest that was published under it" {
-  number = each(1..=nest_count)
-  expect fingerprint(load(number).nest) == published.words().list()[number - 1]
+  nest_number = each(1..=nest_count)
+  expect fingerprint(load(nest_number).nest) == published.words().list()[nest_number - 1]
 }

@@ -48,11 +48,12 @@ test "no note comes back after a later move, unless that's undone" with test_tab
 test "a player who corrects each slip at once has the same marks as one who makes none"
     with test_tabs {
   set_time_limit(120s)
-  number = each(1, 6, 8)
-  var rng = random.new(number)
-  (careful, hasty) = (open_tab("/?nest={number}"), open_tab("/?nest={number}", browser: "other"))
+  nest_number = each(1, 6, 8)
+  var rng = random.new(nest_number)
+  (careful, hasty) =
+    (open_tab("/?nest={nest_number}"), open_tab("/?nest={nest_number}", browser: "other"))
   for tab in [careful, hasty] { tab.press("a") }
-  for chamber, answer in load(number).answer {
+  for chamber, answer in load(nest_number).answer {
     for tab in [careful, hasty] { select(tab, chamber) }
     for _ in 0..=rng.below(3) { hasty.press("{1 + rng.below(6)}") }
     match rng.below(3) {

@@ -10,7 +10,7 @@ pub view Finish() {
       "{game.puzzle.answer.size} ants hold {game.puzzle.answer.sum()} drops for the dry season. "
       "You've solved {game.progress.solved.size} of {nest_count} nests."
     </p>
-    if game.progress.next_unsolved(game.number) is some(next) {
+    if game.progress.next_unsolved(game.nest_number) is some(next) {
       <button class="primary" on.click={game.open(next)}>
         "Next nest" <Icon name={icons.arrow_right}/>
       </button>

@@ -46,9 +46,9 @@ fn scribbled(puzzle: Puzzle, seed: Int) -> Sheet {
 
 test "what fits is exactly what trying every filling finds" {
   set_time_limit(120s)
-  number = each(1..=30)
-  puzzle = load(number)
-  (nest, sheet) = (puzzle.nest, scribbled(puzzle, number))
+  nest_number = each(1..=30)
+  puzzle = load(nest_number)
+  (nest, sheet) = (puzzle.nest, scribbled(puzzle, nest_number))
   for chamber in 0..sheet.marks.size {
     expect what_fits(nest, sheet, chamber).list() == plainly_fitting(nest, sheet, chamber)
 

@@ -21,10 +21,10 @@ live saved_switch = storage.slot("honeypot-tunnels-show-what-fits", false)
 
 pub live shows_what_fits = @saved_switch.value
 
-pub var number: NestNumber = linked_number() else @progress.last_played
-pub live puzzle = load(@number)
+pub var nest_number: NestNumber = linked_nest_number() else @progress.last_played
+pub live puzzle = load(@nest_number)
 pub live nest = @puzzle.nest
-pub live sheet = @progress.sheet(@number, @nest.chambers.size)
+pub live sheet = @progress.sheet(@nest_number, @nest.chambers.size)
 pub live is_solved = @sheet.solves(@nest)
 
 pub var history = History<Sheet>.new()
@@ -45,12 +45,12 @@ pub var refusal: Refusal? = none
 // The sheet that the history and the messages belong to.
 var known_sheet = @sheet
 
-fn linked_number() -> NestNumber? { NestNumber.of(try router.query("nest")?.to_int()) }
+fn linked_nest_number() -> NestNumber? { NestNumber.of(try router.query("nest")?.to_int()) }
 
 pub fn open(chosen: NestNumber) {
   router.replace("?nest={chosen}")
-  if chosen == @number { return }
-  @number = chosen
+  if chosen == @nest_number { return }
+  @nest_number = chosen
   @selected = 0
   @traced = []
   drop_history_and_messages()
@@ -192,7 +192,7 @@ fn catch_up() { @saved.read_again() }
 fn save(changed: Sheet) {
   drop_messages()
   @known_sheet = changed
-  (played_number, played_nest, was_solved) = (@number, @nest, @is_solved)
+  (played_number, played_nest, was_solved) = (@nest_number, @nest, @is_solved)
   @saved.change(it => it.keep(played_number, played_nest, changed))
   if @is_solved and not was_solved { scrolling.show(".finish") }
 }
