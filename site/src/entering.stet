@@ -43,11 +43,7 @@ pub spec fn is_entry(nest: Nest, before: Sheet, after: Sheet, chamber: Size, dro
 
 pub fn enter_number(nest: Nest, edit sheet: Sheet, chamber: Size, drops: Drops) {
   require chamber < sheet.marks.size == nest.chambers.size
-  claim if old sheet.marks[chamber].number == drops {
-    sheet == old sheet
-  } else {
-    is_entry(nest, old sheet, sheet, chamber, drops)
-  }
+  claim is_entry(nest, old sheet, sheet, chamber, drops)
 
   // No true number is rubbed out if the player's marks are right, even if it took this number to
   // put them right.
@@ -64,7 +60,6 @@ pub fn enter_number(nest: Nest, edit sheet: Sheet, chamber: Size, drops: Drops) 
       and notes.is_empty() == before.notes.is_empty()
   }
 
-  if sheet.marks[chamber].number == drops { return }
   sheet.marks[chamber].number = drops
   prove identical(sheet, with_number(old sheet, chamber, drops))
   var marks = copy sheet.marks

@@ -3,9 +3,9 @@ import router
 import storage
 import extra/undo { History }
 import ./catalog { NestNumber, load }
-import ./correcting { Stroke, write_in }
 import ./drops { Drops }
 import ./hints { Hint, find_hint }
+import ./marking { MarkChange, change_mark }
 import ./nest { Clue }
 import ./pencil { Refusal }
 import ./progress { Progress }
@@ -103,16 +103,16 @@ pub fn toggle_noting() { @is_noting = not @is_noting }
 pub fn show_what_fits(is_on: Bool) { @saved_switch.set(is_on) }
 
 pub fn write(drops: Drops) {
-  make_stroke(if @is_noting { :note(drops) } else { :number(drops) })
+  mark_selected(if @is_noting { :note(drops) } else { :enter(drops) })
 }
 
-pub fn toggle_note(drops: Drops) { make_stroke(:note(drops)) }
+pub fn toggle_note(drops: Drops) { mark_selected(:note(drops)) }
 
-pub fn erase() { make_stroke(:erase) }
+pub fn erase() { mark_selected(:erase) }
 
-fn make_stroke(stroke: Stroke) {
+fn mark_selected(mark_change: MarkChange) {
   (played_nest, previous, chamber) = (@nest, previous_sheet(), @selected)
-  change(it => write_in(played_nest, previous, edit it, chamber, stroke))
+  change(it => change_mark(played_nest, previous, edit it, chamber, mark_change))
 }
 
 pub fn toggle_strike(strike: Strike) { change(it => it.toggle_strike(strike)) }
@@ -157,10 +157,10 @@ pub fn follow_hint() {
 }
 
 // The sheet that Undo would put back, if any. A history only shows that by going there and back.
-fn previous_sheet() -> Sheet {
+fn previous_sheet() -> Sheet? {
   catch_up()
   var visited = copy @sheet
-  if not @history.undo(edit visited) { return visited }
+  if not @history.undo(edit visited) { return none }
   previous = copy visited
   @history.redo(edit visited)
   previous

@@ -1,10 +1,11 @@
 // Finds the next thing that a player could work out from their own marks.
 import ./catalog { Puzzle }
 import ./combinations { is_made_of, leaves_a_choice, obeys }
-import ./correcting { is_taken_out, write_in }
+import ./correcting { could_precede, is_taken_out, with_notes_back }
 import ./drops { DropSet, Drops }
-import ./entering { enter_number, is_entry }
+import ./entering { is_entry }
 import ./fitting { strikes_are_right }
+import ./marking { change_mark }
 import ./nest { Clue, Nest }
 import ./sheet { Sheet, Strike }
 import ./solver { could_hold, possible_at }
@@ -176,10 +177,12 @@ fn left_by(clues: [Clue], chamber: Size, options: [DropSet]) -> DropSet {
   left
 }
 
-// `previous` is the sheet that Undo would put back.
-pub fn Hint.follow(self, nest: Nest, previous: Sheet, edit sheet: Sheet) {
-  require @chamber < sheet.marks.size == nest.chambers.size
-    and previous.marks.size == sheet.marks.size
+// A hint enters and erases just as the pad does. Only Take it out can be a correction, since the
+// others are for a chamber with no number. `previous` is the sheet that Undo would put back, if
+// any.
+pub fn Hint.follow(self, nest: Nest, previous: Sheet?, edit sheet: Sheet) {
+  require @chamber < sheet.marks.size == nest.chambers.size and could_precede(previous, sheet)
+  spec restored = with_notes_back(previous, old sheet, @chamber)
 
   // Taking a hint writes just what it says, and only filling in a number or taking one out changes
   // other chambers.
@@ -187,8 +190,8 @@ pub fn Hint.follow(self, nest: Nest, previous: Sheet, edit sheet: Sheet) {
   claim if @advice is :deduce(step)
       and step.left.sole() is some(drops)
       and old sheet.marks[@chamber].number != drops {
-    is_entry(nest, old sheet, sheet, @chamber, drops)
-  } else if @advice is :wrong_number(_) {
+    is_entry(nest, restored, sheet, @chamber, drops)
+  } else if @advice is :wrong_number(_) | :wrong_notes {
     is_taken_out(previous, old sheet, sheet, @chamber)
   } else {
     every other, kept in old sheet.marks { other == @chamber or sheet.marks[other] == kept }
@@ -210,11 +213,10 @@ pub fn Hint.follow(self, nest: Nest, previous: Sheet, edit sheet: Sheet) {
   }
 
   match @advice {
-    :wrong_number(_) => write_in(nest, previous, edit sheet, @chamber, :erase)
-    :wrong_notes => sheet.marks[@chamber].erase()
+    :wrong_number(_) | :wrong_notes => change_mark(nest, previous, edit sheet, @chamber, :erase)
     :wrong_strike(strike) => sheet.strikes.retain(other => other != strike)
     :deduce(step) if step.left.sole() is some(drops) =>
-      enter_number(nest, edit sheet, @chamber, drops)
+      change_mark(nest, previous, edit sheet, @chamber, :enter(drops))
     :deduce(step) => sheet.marks[@chamber].notes = step.left
   }
 }

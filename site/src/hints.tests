@@ -1,11 +1,16 @@
 import ./catalog { load, nest_count }
 import ./sheet { Mark }
 
+// With nothing to undo, no note comes back. correcting.tests has the hints that correct a number.
+fn follow_with_no_history(hint: Hint, puzzle: Puzzle, edit sheet: Sheet) {
+  hint.follow(puzzle.nest, none, edit sheet)
+}
+
 fn follow_to_the_end(puzzle: Puzzle, take sheet: Sheet) {
   // A chamber takes at most two hints to clear, and five to narrow down.
   for _ in 0..7 * sheet.marks.size {
     hint = find_hint(puzzle, sheet) else break
-    hint.follow(puzzle.nest, copy sheet, edit sheet)
+    follow_with_no_history(hint, puzzle, edit sheet)
     if hint.advice is :deduce(step) { expect step.left.has(puzzle.answer[hint.chamber]) }
   }
 
@@ -32,7 +37,7 @@ test "when everything is struck out, hints restore one combination for each clue
   for clue in puzzle.nest.clues {
     hint = find_hint(puzzle, sheet) else panic("a strike is still wrong")
     expect hint.advice is :wrong_strike(strike) and strike.clue == clue.id
-    hint.follow(puzzle.nest, copy sheet, edit sheet)
+    follow_with_no_history(hint, puzzle, edit sheet)
   }
 
   expect find_hint(puzzle, sheet) == find_hint(puzzle, Sheet.blank(puzzle.answer.size))
@@ -51,7 +56,7 @@ test "a hint names enough clues to leave what it says, and none that it could do
     }
 
     most_named = max(most_named, step.reasons.size)
-    hint.follow(puzzle.nest, copy sheet, edit sheet)
+    follow_with_no_history(hint, puzzle, edit sheet)
   }
 
   expect most_named >= 3
