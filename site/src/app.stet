@@ -11,6 +11,7 @@ import ./game
 import ./help { Help }
 import ./hint_card { HintCard }
 import ./keys
+import ./messages
 import ./pad { Pad }
 import ./pencil_tools { PencilTools, RefusalCard }
 import ./picker { Picker }
@@ -51,8 +52,8 @@ view Page() {
         <PencilTools/>
         <div role="status">
           if game.is_solved { <Finish/> }
-          if game.hint is some(hint) { <HintCard advice={hint.advice}/> }
-          if game.refusal is some(refusal) { <RefusalCard refusal={refusal}/> }
+          if messages.shown is some(:hint(hint)) { <HintCard advice={hint.advice}/> }
+          if messages.shown is some(:refusal(refusal)) { <RefusalCard refusal={refusal}/> }
         </div>
         <ClueList key={game.nest_number}/>
       </div>

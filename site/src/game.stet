@@ -4,8 +4,9 @@ import storage
 import extra/undo { History }
 import ./catalog { NestNumber, load }
 import ./drops { Drops }
-import ./hints { Hint, find_hint }
+import ./hints { find_hint }
 import ./marking { MarkChange, change_mark }
+import ./messages
 import ./nest { Clue }
 import ./pencil { Refusal }
 import ./progress { Progress }
@@ -35,13 +36,6 @@ pub var is_list_open = true
 // The clues whose tunnels are lit. Only a hint lights several. They all cross the selected chamber.
 pub var traced: List<Clue> = []
 
-// A hint is about the selected chamber and the present marks, so it goes when either changes.
-pub var hint: Hint? = none
-
-// Why the last pencil press changed nothing. It goes when a hint would, and each replaces the
-// other.
-pub var refusal: Refusal? = none
-
 // The sheet that the history and the messages belong to.
 var known_sheet = @sheet
 
@@ -54,7 +48,7 @@ pub fn open(chosen: NestNumber) {
   @selected = 0
   @traced = []
   drop_history_and_messages()
-  if @is_solved { scrolling.show(".finish") }
+  if @is_solved { scrolling.to_finish() }
 }
 
 // Undo would erase another tab's work, so the history goes when one changes this nest.
@@ -64,17 +58,12 @@ fn hear_outside_save() {
 
 fn drop_history_and_messages() {
   @history.clear()
-  drop_messages()
+  messages.dismiss()
   @known_sheet = @sheet
 }
 
-fn drop_messages() {
-  @hint = none
-  @refusal = none
-}
-
 pub fn select(chamber: Size) {
-  if chamber != @selected { drop_messages() }
+  if chamber != @selected { messages.dismiss() }
   @selected = chamber
   @traced.retain(clue => clue.chambers.has(chamber))
 }
@@ -132,10 +121,9 @@ pub fn pencil_all() {
 fn press_pencil(press: fn(edit Sheet) -> Refusal?) {
   var outcome: Refusal? = none
   change(it => outcome = press(edit it))
-  if outcome is some(:nothing_fits(chamber)) { select(chamber) }
-  drop_messages()
-  @refusal = outcome
-  if outcome is not none { scrolling.show(".refusal") }
+  refusal = outcome else return
+  if refusal is :nothing_fits(chamber) { select(chamber) }
+  messages.show(:refusal(refusal))
 }
 
 pub fn ask_for_hint() {
@@ -144,14 +132,12 @@ pub fn ask_for_hint() {
   select(found.chamber)
   @traced = if found.advice is :deduce(step) { step.reasons } else { [] }
   if found.advice is :wrong_strike(strike) { open_clue(@nest.clues[strike.clue]) }
-  drop_messages()
-  @hint = found
-  scrolling.show(".hint", chamber: found.chamber)
+  messages.show(:hint(found))
 }
 
 pub fn follow_hint() {
   catch_up()
-  taken = @hint else return
+  some(:hint(taken)) = messages.shown else return
   (played_nest, previous) = (@nest, previous_sheet())
   change(it => taken.follow(played_nest, previous, edit it))
 }
@@ -190,9 +176,9 @@ fn change(make_change: fn(edit Sheet)) {
 fn catch_up() { @saved.read_again() }
 
 fn save(changed: Sheet) {
-  drop_messages()
+  messages.dismiss()
   @known_sheet = changed
   (played_number, played_nest, was_solved) = (@nest_number, @nest, @is_solved)
   @saved.change(it => it.keep(played_number, played_nest, changed))
-  if @is_solved and not was_solved { scrolling.show(".finish") }
+  if @is_solved and not was_solved { scrolling.to_finish() }
 }

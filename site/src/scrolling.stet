@@ -7,8 +7,14 @@ pub var held = 0.0
 
 pub fn hold() { @held = window.scroll_y }
 
-// Only an upright screen has room for a message and a chamber that's above it.
-pub action show(message: Text, chamber: Size? = none) {
+pub fn to_hint(chamber: Size) { bring_into_view(".hint", chamber: chamber) }
+
+pub fn to_refusal() { bring_into_view(".refusal") }
+
+pub fn to_finish() { bring_into_view(".finish") }
+
+// Only an upright screen has room for a card and a chamber that's above it.
+action bring_into_view(card: Text, chamber: Size? = none) {
   restart if running
 
   await next_draw()
@@ -16,7 +22,7 @@ pub action show(message: Text, chamber: Size? = none) {
     scroll_to("#chamber-{it}")
   }
 
-  scroll_to(message)
+  scroll_to(card)
 }
 
 // Window.scroll_into_view would ignore a press whose button has gone, as Fill it in has.
