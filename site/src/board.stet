@@ -6,6 +6,7 @@ import ./game
 import ./geometry { center_of, corner, tag_center }
 import ./keys
 import ./nest { Clue }
+import ./selection
 import ./signpost { Signpost }
 import ./verdict { furthest_reach, judge }
 import ./wording
@@ -23,9 +24,9 @@ type Lighting = unlit | tinted | in_reach | plugged
 
 fn lighting(chamber: Size) -> Lighting {
   if game.is_solved { return :unlit }
-  if game.traced.any(clue => reaches(clue, chamber)) { return :in_reach }
-  if game.traced.any(clue => clue.chambers.has(chamber)) { return :plugged }
-  crossing = game.nest.clues_through(game.selected)
+  if selection.traced.any(clue => reaches(clue, chamber)) { return :in_reach }
+  if selection.traced.any(clue => clue.chambers.has(chamber)) { return :plugged }
+  crossing = game.nest.clues_through(selection.chamber)
   if crossing.any(clue => reaches(clue, chamber)) { :tinted } else { :unlit }
 }
 
@@ -44,8 +45,10 @@ pub view Board() {
     <g class="walls"><Diggings/></g>
     <g class="hollows"><Diggings/></g>
     <g class="beams">
-      for clue in game.nest.clues_through(game.selected) {
-        <g class.traced={game.traced.has(clue)}><Passage clue={clue} length={reach_of(clue)}/></g>
+      for clue in game.nest.clues_through(selection.chamber) {
+        <g class.traced={selection.traced.has(clue)}>
+          <Passage clue={clue} length={reach_of(clue)}/>
+        </g>
       }
     </g>
     for chamber in 0..game.nest.chambers.size { <Chamber chamber={chamber}/> }
@@ -72,7 +75,7 @@ view Passage(clue: Clue, length: Size) {
 view Chamber(chamber: Size) {
   at = center_of(game.nest.chambers[chamber])
   mark = game.sheet.marks[chamber]
-  is_selected = game.selected == chamber
+  is_selected = selection.chamber == chamber
 
   <g
     id="chamber-{chamber}"
@@ -83,8 +86,8 @@ view Chamber(chamber: Size) {
     role="button"
     tabindex={if is_selected { 0 } else { -1 }}
     aria-label="{wording.chamber_name(game.nest, chamber)}: {wording.contents(mark)}"
-    on.click={game.select(chamber)}
-    on.keydown={if keys.takes_as_press(event) { game.trace_next() }}
+    on.click={selection.select(chamber)}
+    on.keydown={if keys.takes_as_press(event) { selection.trace_next(game.nest) }}
   >
     <polygon class="rim" points={hexagon_points}/>
     <polygon class="floor" points={hexagon_points}/>
@@ -105,14 +108,14 @@ view Tag(clue: Clue) {
   <g
     id="clue-{clue.id}"
     class="clue"
-    class.crossing={clue.chambers.has(game.selected)}
-    class.traced={game.traced.has(clue)}
+    class.crossing={clue.chambers.has(selection.chamber)}
+    class.traced={selection.traced.has(clue)}
     transform="translate({at.x} {at.y})"
     role="button"
     tabindex="-1"
     aria-label="Clue {wording.clue_name(clue)}{wording.verdict_suffix(verdict)}"
-    on.click={game.open_clue(clue)}
-    on.keydown={if keys.takes_as_press(event) { game.open_clue(clue) }}
+    on.click={selection.open_clue(clue)}
+    on.keydown={if keys.takes_as_press(event) { selection.open_clue(clue) }}
   >
     <Signpost total={clue.total} direction={clue.mouth.direction} verdict={verdict}/>
   </g>

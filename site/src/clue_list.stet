@@ -3,22 +3,24 @@ import icons { Icon }
 import ./drops { DropSet, full }
 import ./game
 import ./nest { Clue }
+import ./selection
 import ./sheet { Strike }
 import ./signpost { Signpost }
+import ./switches
 import ./verdict { furthest_reach, judge }
 import ./wording
 
 pub view ClueList() {
   <section>
     <h2>
-      <button class="plain" aria-expanded={game.is_list_open} on.click={game.toggle_list()}>
+      <button class="plain" aria-expanded={switches.is_list_open} on.click={switches.toggle_list()}>
         "Combinations"
-        <Icon name={if game.is_list_open { icons.chevron_up } else { icons.chevron_down }}/>
+        <Icon name={if switches.is_list_open { icons.chevron_up } else { icons.chevron_down }}/>
       </button>
     </h2>
-    if game.is_list_open {
+    if switches.is_list_open {
       <ul>
-        for clue in game.nest.clues_through(game.selected) { <ClueRow clue={clue}/> }
+        for clue in game.nest.clues_through(selection.chamber) { <ClueRow clue={clue}/> }
       </ul>
       <p class="tip">
         "These clues cross the selected chamber. The numbers may come in any order, but a 6 is always last. Press a combination to strike it out."
@@ -31,15 +33,15 @@ view ClueRow(clue: Clue) {
   numbers = clue.along(game.sheet.numbers())
   verdict = judge(clue.total, numbers)
   possible = game.sheet.combinations_for(clue)
-  is_plugged = clue.chambers[furthest_reach(numbers)..].has(game.selected)
-  is_traced = game.traced.has(clue)
+  is_plugged = clue.chambers[furthest_reach(numbers)..].has(selection.chamber)
+  is_traced = selection.traced.has(clue)
 
   <li id="clue-row-{clue.id}" class="clue-row" class.traced={is_traced}>
     <button
       class="plain trace"
       aria-label="Trace {wording.clue_name(clue)}"
       aria-pressed={is_traced}
-      on.click={game.toggle_trace(clue)}
+      on.click={selection.toggle_trace(clue)}
     >
       <svg viewBox="-39 -39 78 78" aria-hidden="true">
         <Signpost total={clue.total} direction={clue.mouth.direction} verdict={verdict}/>

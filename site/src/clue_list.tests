@@ -2,7 +2,7 @@ import json
 import test_tabs { BrowserTab, css, open_tab }
 import ./catalog { load }
 import ./drops { Drops }
-import ./helpers { enter, note, save_key, select, selection }
+import ./helpers { enter, note, save_key, select, selected_id }
 import ./progress { Progress }
 import ./sheet { Mark, Sheet }
 
@@ -26,7 +26,7 @@ test "pressing a clue opens its list, even when the list was shut" {
   tab.click("Combinations")
   expect tab.count(css(".clue-row")) == 0
   tab.click("Clue 10 southwest")
-  expect selection(tab) == "chamber-1"
+  expect selected_id(tab) == "chamber-1"
   expect listed(tab) == ["1 3 6", "1 4 5", "2 3 5", "4 6"]
   expect summary(tab) == "3 chambers long."
 }

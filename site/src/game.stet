@@ -11,16 +11,13 @@ import ./nest { Clue }
 import ./pencil { Refusal }
 import ./progress { Progress }
 import ./scrolling
+import ./selection
 import ./sheet { Sheet, Strike }
+import ./switches
 
 live saved = storage.slot("honeypot-tunnels", Progress {}, on.outside_change: hear_outside_save())
 
 pub live progress = @saved.value
-
-// The switch has its own slot, so that flipping it never rewrites the marks.
-live saved_switch = storage.slot("honeypot-tunnels-show-what-fits", false)
-
-pub live shows_what_fits = @saved_switch.value
 
 pub var nest_number: NestNumber = linked_nest_number() else @progress.last_played
 pub live puzzle = load(@nest_number)
@@ -29,12 +26,6 @@ pub live sheet = @progress.sheet(@nest_number, @nest.chambers.size)
 pub live is_solved = @sheet.solves(@nest)
 
 pub var history = History<Sheet>.new()
-pub var selected: Size = 0
-pub var is_noting = false
-pub var is_list_open = true
-
-// The clues whose tunnels are lit. Only a hint lights several. They all cross the selected chamber.
-pub var traced: List<Clue> = []
 
 // The sheet that the history and the messages belong to.
 var known_sheet = @sheet
@@ -45,8 +36,7 @@ pub fn open(chosen: NestNumber) {
   router.replace("?nest={chosen}")
   if chosen == @nest_number { return }
   @nest_number = chosen
-  @selected = 0
-  @traced = []
+  selection.reset()
   drop_history_and_messages()
   if @is_solved { scrolling.to_finish() }
 }
@@ -62,37 +52,8 @@ fn drop_history_and_messages() {
   @known_sheet = @sheet
 }
 
-pub fn select(chamber: Size) {
-  if chamber != @selected { messages.dismiss() }
-  @selected = chamber
-  @traced.retain(clue => clue.chambers.has(chamber))
-}
-
-pub fn open_clue(clue: Clue) {
-  @traced = [clue]
-  @is_list_open = true
-  if not clue.chambers.has(@selected) { select(clue.chambers[0]) }
-}
-
-pub fn toggle_trace(clue: Clue) {
-  if @traced.has(clue) { @traced.retain(other => other != clue) } else { open_clue(clue) }
-}
-
-// Steps through the clues that cross the selected chamber, and then lights none.
-pub fn trace_next() {
-  current = @traced.first()?.id else -1
-  @traced = @nest.clues_through(@selected).filter(clue => clue.id > current)
-  @traced.truncate(1)
-}
-
-pub fn toggle_list() { @is_list_open = not @is_list_open }
-
-pub fn toggle_noting() { @is_noting = not @is_noting }
-
-pub fn show_what_fits(is_on: Bool) { @saved_switch.set(is_on) }
-
 pub fn write(drops: Drops) {
-  mark_selected(if @is_noting { :note(drops) } else { :enter(drops) })
+  mark_selected(if switches.is_noting { :note(drops) } else { :enter(drops) })
 }
 
 pub fn toggle_note(drops: Drops) { mark_selected(:note(drops)) }
@@ -100,7 +61,7 @@ pub fn toggle_note(drops: Drops) { mark_selected(:note(drops)) }
 pub fn erase() { mark_selected(:erase) }
 
 fn mark_selected(mark_change: MarkChange) {
-  (played_nest, previous, chamber) = (@nest, previous_sheet(), @selected)
+  (played_nest, previous, chamber) = (@nest, previous_sheet(), selection.chamber)
   change(it => change_mark(played_nest, previous, edit it, chamber, mark_change))
 }
 
@@ -109,7 +70,7 @@ pub fn toggle_strike(strike: Strike) { change(it => it.toggle_strike(strike)) }
 pub fn clear() { change(it => it = Sheet.blank(it.marks.size)) }
 
 pub fn pencil_in() {
-  (played_nest, chamber) = (@nest, @selected)
+  (played_nest, chamber) = (@nest, selection.chamber)
   press_pencil(it => pencil.pencil_in(played_nest, edit it, chamber))
 }
 
@@ -122,16 +83,16 @@ fn press_pencil(press: fn(edit Sheet) -> Refusal?) {
   var outcome: Refusal? = none
   change(it => outcome = press(edit it))
   refusal = outcome else return
-  if refusal is :nothing_fits(chamber) { select(chamber) }
+  if refusal is :nothing_fits(chamber) { selection.select(chamber) }
   messages.show(:refusal(refusal))
 }
 
 pub fn ask_for_hint() {
   if @is_solved { return }
   found = find_hint(@puzzle, @sheet) else return
-  select(found.chamber)
-  @traced = if found.advice is :deduce(step) { step.reasons } else { [] }
-  if found.advice is :wrong_strike(strike) { open_clue(@nest.clues[strike.clue]) }
+  named: List<Clue> = if found.advice is :deduce(step) { step.reasons } else { [] }
+  selection.select_and_trace(found.chamber, named)
+  if found.advice is :wrong_strike(strike) { selection.open_clue(@nest.clues[strike.clue]) }
   messages.show(:hint(found))
 }
 

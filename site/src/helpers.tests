@@ -44,7 +44,7 @@ pub fn strike(tab: BrowserTab, clue: Str, combination: Str) {
   tab.click(css(".traced .combination", text: combination))
 }
 
-pub fn selection(tab: BrowserTab) -> Text? { tab.attribute(css(".chamber.selected"), "id") }
+pub fn selected_id(tab: BrowserTab) -> Text? { tab.attribute(css(".chamber.selected"), "id") }
 
 // Returns the chambers of a nursery nest that are lit in that way.
 pub fn lit(tab: BrowserTab, lighting: Str) -> List<Int> {

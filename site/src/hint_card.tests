@@ -1,5 +1,7 @@
 import test_tabs { BrowserTab, css, open_tab }
-import ./helpers { ant_in, enter, lit, note, notes_in, select, selection, solve_first_nest, strike }
+import ./helpers {
+  ant_in, enter, lit, note, notes_in, select, selected_id, solve_first_nest, strike,
+}
 
 with test_tabs
 
@@ -10,7 +12,7 @@ test "a hint names its clue, and writes nothing until it's taken" {
   enter(tab, 0, 5)
   tab.click("Hint")
   expect hint_text(tab) == "The clue 9 east leaves only 4 for this chamber."
-  expect selection(tab) == "chamber-1" and ant_in(tab, 1) == ""
+  expect selected_id(tab) == "chamber-1" and ant_in(tab, 1) == ""
   tab.click("Fill it in")
   expect ant_in(tab, 1) == "4" and hint_text(tab) == ""
 }
@@ -36,7 +38,7 @@ test "a hint names each clue that it needs" {
   // The 9 southwest ends in 4, 5 or 6, and the 5 west starts with 1, 2, 3 or 4.
   tab = open_tab("/")
   tab.press("h")
-  expect selection(tab) == "chamber-6"
+  expect selected_id(tab) == "chamber-6"
   expect hint_text(tab)
     == "Together, the clues 9 southwest and 5 west leave only 4 for this chamber."
 }
@@ -48,7 +50,7 @@ test "a hint that needs three clues names and lights all three" {
   note(tab, 4, [1, 4])
   note(tab, 6, [1, 4])
   tab.click("Hint")
-  expect selection(tab) == "chamber-3" and tab.texts(css(".traced .trace")) == ["10", "11", "7"]
+  expect selected_id(tab) == "chamber-3" and tab.texts(css(".traced .trace")) == ["10", "11", "7"]
   expect tab.texts(css(".clue.traced")) == ["10", "11", "7"]
     and tab.count(css(".beams .traced")) == 3
   expect hint_text(tab)
@@ -88,10 +90,10 @@ test "a hint points out a wrong number or wrong notes first" {
   enter(tab, 2, 3)
   note(tab, 4, [3, 4])
   tab.click("Hint")
-  expect selection(tab) == "chamber-2" and hint_text(tab) == "The 3 in this chamber isn't right."
+  expect selected_id(tab) == "chamber-2" and hint_text(tab) == "The 3 in this chamber isn't right."
   tab.click("Take it out")
   tab.click("Hint")
-  expect selection(tab) == "chamber-4" and tab.is_visible("Erase them")
+  expect selected_id(tab) == "chamber-4" and tab.is_visible("Erase them")
   expect hint_text(tab) == "The notes in this chamber leave out its real number."
   tab.click("Erase them")
   expect notes_in(tab, 4) == ""

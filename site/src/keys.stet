@@ -5,6 +5,8 @@ import widgets/shortcuts { Command }
 import ./cursor { Arrow, moved }
 import ./drops { Drops }
 import ./game
+import ./selection
+import ./switches
 
 pub type Action =
   | move(Arrow)
@@ -43,7 +45,7 @@ pub fn press(event: KeyEvent) {
     if not event.repeat or repeats_while_held(action) { run(action) }
   } else if event.key == "Enter" and event.target_is_self and takes_as_press(event) {
     // Nothing has the focus, or Enter would be for that.
-    game.trace_next()
+    selection.trace_next(game.nest)
   }
 }
 
@@ -85,10 +87,10 @@ fn read_drops(text: Str) -> Drops? { Drops.of(try text.to_int()) }
 
 fn run(action: Action) {
   match action {
-    :move(arrow) => game.select(moved(game.nest.chambers, game.selected, arrow))
+    :move(arrow) => selection.select(moved(game.nest.chambers, selection.chamber, arrow))
     :write(drops) => game.write(drops)
     :note(drops) => game.toggle_note(drops)
-    :notes => game.toggle_noting()
+    :notes => switches.toggle_noting()
     :pencil_in => game.pencil_in()
     :pencil_all => game.pencil_all()
     :erase => game.erase()
@@ -99,7 +101,7 @@ fn run(action: Action) {
 
   // Each key takes the focus to the nest, so that Enter can't press a button that was clicked
   // earlier.
-  if document.get_element_by_id("chamber-{game.selected}") is some(chamber) {
+  if document.get_element_by_id("chamber-{selection.chamber}") is some(chamber) {
     chamber.focus(prevent_scroll: action is not :move(_))
   }
 }

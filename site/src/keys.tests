@@ -1,5 +1,5 @@
 import test_tabs { BrowserTab, css, open_tab }
-import ./helpers { ant_in, notes_in, selection }
+import ./helpers { ant_in, notes_in, selected_id }
 
 with test_tabs
 
@@ -8,7 +8,7 @@ test "the arrows zigzag down a column, stop at the edge, and take the focus alon
   steps = [("left", 0), ("down", 3), ("down", 5), ("down", 5), ("up", 3), ("right", 4), ("up", 1)]
   for (key, chamber) in steps {
     tab.press(key)
-    expect selection(tab) == "chamber-{chamber}" and tab.is_focused(css(".chamber.selected"))
+    expect selected_id(tab) == "chamber-{chamber}" and tab.is_focused(css(".chamber.selected"))
   }
 }
 
@@ -17,7 +17,7 @@ test "left and right visit every chamber, and stop at the ends" {
   for (key, chambers) in [("right", [1, 2, 3, 4, 5, 6, 6]), ("left", [5, 4, 3, 2, 1, 0, 0])] {
     for chamber in chambers {
       tab.press(key)
-      expect selection(tab) == "chamber-{chamber}"
+      expect selected_id(tab) == "chamber-{chamber}"
     }
   }
 }
@@ -94,22 +94,22 @@ test "Enter lights each of a chamber's tunnels in turn" {
 test "Enter on a clue lights that clue's tunnel" {
   tab = open_tab("/")
   tab.press_in("Clue 5 west", "enter")
-  expect tab.texts(css(".traced .trace")) == ["5"] and selection(tab) == "chamber-6"
+  expect tab.texts(css(".traced .trace")) == ["5"] and selected_id(tab) == "chamber-6"
 }
 
 test "H takes the focus to the chamber that its hint is about" {
   tab = open_tab("/")
   for key in ["right", "h"] { tab.press(key) }
-  expect selection(tab) == "chamber-6" and tab.is_focused(css("#chamber-6"))
+  expect selected_id(tab) == "chamber-6" and tab.is_focused(css("#chamber-6"))
 }
 
 test "any key that moves the selection takes the focus along" {
   set_time_limit(120s)
   tab = open_tab("/")
   tab.click(css(each("#chamber-3", "#clue-1")))
-  before = selection(tab)
+  before = selected_id(tab)
   tab.press(each(every_chord()))
-  expect selection(tab) == before or tab.is_focused(css(".chamber.selected"))
+  expect selected_id(tab) == before or tab.is_focused(css(".chamber.selected"))
 }
 
 fn lit_clues(tab: BrowserTab) -> List<Text> { tab.texts(css(".clue.traced")) }

@@ -5,6 +5,8 @@ import ./ant { Ant }
 import ./drops { DropSet, amounts }
 import ./fitting { what_would_fit }
 import ./game
+import ./selection
+import ./switches
 
 action restart() {
   skip if running
@@ -16,15 +18,15 @@ action restart() {
 }
 
 pub view Pad() {
-  live undimmed = if game.shows_what_fits {
-    what_would_fit(game.nest, game.sheet, game.selected)
+  live undimmed = if switches.shows_what_fits {
+    what_would_fit(game.nest, game.sheet, selection.chamber)
   } else {
     DropSet.anything()
   }
 
   <div class="numbers" role="group" aria-label="Drops of nectar">
     for drops in amounts {
-      verb = if game.is_noting { "Note" } else { "Enter" }
+      verb = if switches.is_noting { "Note" } else { "Enter" }
       is_dimmed = not @undimmed.has(drops)
       warning = if is_dimmed { ", doesn't fit" } else { "" }
       <button
@@ -34,13 +36,13 @@ pub view Pad() {
         on.click={game.write(drops)}
       >
         <svg viewBox="-42 -58 84 110" aria-hidden="true">
-          if game.is_noting { <text y="12">"{drops}"</text> } else { <Ant drops={drops}/> }
+          if switches.is_noting { <text y="12">"{drops}"</text> } else { <Ant drops={drops}/> }
         </svg>
       </button>
     }
   </div>
   <div class="actions">
-    <button aria-pressed={game.is_noting} on.click={game.toggle_noting()}>
+    <button aria-pressed={switches.is_noting} on.click={switches.toggle_noting()}>
       <Icon name={icons.pencil}/>"Notes"
     </button>
     <button on.click={game.erase()}><Icon name={icons.eraser}/>"Erase"</button>

@@ -1,6 +1,7 @@
 // The controls that have the page do the pencil work.
 import ./game
 import ./pencil { Refusal }
+import ./switches
 import ./wording
 
 pub view PencilTools() {
@@ -11,8 +12,8 @@ pub view PencilTools() {
       <input
         type="checkbox"
         role="switch"
-        checked={game.shows_what_fits}
-        on.change={game.show_what_fits(checked)}
+        checked={switches.shows_what_fits}
+        on.change={switches.show_what_fits(checked)}
       />
       "Show what fits"
     </label>

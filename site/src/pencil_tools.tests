@@ -1,7 +1,7 @@
 import test_tabs { BrowserTab, css, open_tab }
 import ./helpers {
   all_notes, ant_in, choose, copy_save_unheard, enter, first_notes, note, notes_in, select,
-  selection, solve_first_nest, strike,
+  selected_id, solve_first_nest, strike,
 }
 
 with test_tabs
@@ -71,7 +71,7 @@ test "when nothing fits, Pencil all writes nothing, and selects that chamber" {
   expect tab.count(css(".broken")) == 0
   tab.press("a")
   expect tab.count(css(".note")) == 0
-  expect selection(tab) == "chamber-1" and tab.is_focused(css("#chamber-1"))
+  expect selected_id(tab) == "chamber-1" and tab.is_focused(css("#chamber-1"))
   expect refusal_text(tab) == "Nothing fits row 1, chamber 2, so some mark or strike must be wrong."
   tab.click("Undo")
   expect ant_in(tab, 0) == ""

@@ -1,6 +1,6 @@
 import test_tabs { css, open_tab }
 import ./helpers {
-  ant_in, choose, enter, nest_name, notes_in, open_picker, selection, solve_first_nest,
+  ant_in, choose, enter, nest_name, notes_in, open_picker, selected_id, solve_first_nest,
 }
 
 with test_tabs
@@ -13,7 +13,7 @@ test "each nest keeps its own marks, and the picker shows how far each has got" 
   enter(tab, 40, 3)
   tab.click(css("#clue-20"))
   choose(tab, "Nest 1, solved")
-  expect selection(tab) == "chamber-0" and ant_in(tab, 0) == "5"
+  expect selected_id(tab) == "chamber-0" and ant_in(tab, 0) == "5"
   choose(tab, "Nest 100, started")
   expect tab.texts(css(".chamber .ant")) == ["3"]
   expect tab.count(css(".in_reach")) == 0

@@ -2,7 +2,7 @@ import random { Rng }
 import test_tabs { BoundingBox, BrowserTab, css, open_tab }
 import ./catalog { load }
 import ./helpers {
-  Screen, choose, desktop, is_in_view, narrow_phone, notes_in, open_phone, select, selection,
+  Screen, choose, desktop, is_in_view, narrow_phone, notes_in, open_phone, select, selected_id,
   short_phone, solve_first_nest,
 }
 
@@ -29,7 +29,7 @@ test "at the foot of the page, the pad stays put through two notes and a selecti
   tab.tap("Note 2")
   expect notes_in(tab, 3) == "12"
   tab.tap(css("#chamber-2"))
-  expect selection(tab) == "chamber-2" and nest_and_pad(tab) == places
+  expect selected_id(tab) == "chamber-2" and nest_and_pad(tab) == places
 }
 
 test "the pad stays put when a key, or a button that then goes, shortens the page" {
