@@ -2,6 +2,7 @@
 import icons { Icon }
 import ./drops { DropSet, full }
 import ./game
+import ./moves
 import ./nest { Clue }
 import ./selection
 import ./sheet { Strike }
@@ -72,7 +73,7 @@ view Combination(strike: Strike) {
     class="plain combination"
     aria-label="Strike out {wording.joined(strike.set, " + ")}"
     aria-pressed={game.sheet.strikes.has(strike)}
-    on.click={game.toggle_strike(strike)}
+    on.click={moves.toggle_strike(strike)}
   >
     for drops in strike.set.list() { <span class.full={drops == full}>"{drops}"</span> }
   </button>

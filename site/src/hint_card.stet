@@ -1,12 +1,13 @@
 // Shows a hint, which changes nothing until the player takes it.
 import ./game
 import ./hints { Advice, Deduction }
+import ./moves
 import ./wording
 
 pub view HintCard(advice: Advice) {
   <section class="hint">
     <p>{explanation(advice)}</p>
-    <button class="primary" on.click={game.follow_hint()}>{offer(advice)}</button>
+    <button class="primary" on.click={moves.follow_hint()}>{offer(advice)}</button>
   </section>
 }
 

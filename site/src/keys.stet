@@ -5,6 +5,7 @@ import widgets/shortcuts { Command }
 import ./cursor { Arrow, moved }
 import ./drops { Drops }
 import ./game
+import ./moves
 import ./selection
 import ./switches
 
@@ -88,15 +89,15 @@ fn read_drops(text: Str) -> Drops? { Drops.of(try text.to_int()) }
 fn run(action: Action) {
   match action {
     :move(arrow) => selection.select(moved(game.nest.chambers, selection.chamber, arrow))
-    :write(drops) => game.write(drops)
-    :note(drops) => game.toggle_note(drops)
+    :write(drops) => moves.write(drops)
+    :note(drops) => moves.toggle_note(drops)
     :notes => switches.toggle_noting()
-    :pencil_in => game.pencil_in()
-    :pencil_all => game.pencil_all()
-    :erase => game.erase()
-    :undo => game.undo()
-    :redo => game.redo()
-    :hint => game.ask_for_hint()
+    :pencil_in => moves.pencil_in()
+    :pencil_all => moves.pencil_all()
+    :erase => moves.erase()
+    :undo => moves.undo()
+    :redo => moves.redo()
+    :hint => moves.ask_for_hint()
   }
 
   // Each key takes the focus to the nest, so that Enter can't press a button that was clicked

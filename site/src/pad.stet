@@ -5,6 +5,8 @@ import ./ant { Ant }
 import ./drops { DropSet, amounts }
 import ./fitting { what_would_fit }
 import ./game
+import ./history
+import ./moves
 import ./selection
 import ./switches
 
@@ -13,7 +15,7 @@ action restart() {
 
   detail = "This takes out all of its ants and notes."
   if await dialog.confirm("Start this nest again?", detail: detail, accept: "Clear the nest") {
-    game.clear()
+    moves.clear()
   }
 }
 
@@ -33,7 +35,7 @@ pub view Pad() {
         class="plain"
         class.dimmed={is_dimmed}
         aria-label="{verb} {drops}{warning}"
-        on.click={game.write(drops)}
+        on.click={moves.write(drops)}
       >
         <svg viewBox="-42 -58 84 110" aria-hidden="true">
           if switches.is_noting { <text y="12">"{drops}"</text> } else { <Ant drops={drops}/> }
@@ -45,14 +47,14 @@ pub view Pad() {
     <button aria-pressed={switches.is_noting} on.click={switches.toggle_noting()}>
       <Icon name={icons.pencil}/>"Notes"
     </button>
-    <button on.click={game.erase()}><Icon name={icons.eraser}/>"Erase"</button>
-    <button disabled={not game.history.can_undo()} on.click={game.undo()}>
+    <button on.click={moves.erase()}><Icon name={icons.eraser}/>"Erase"</button>
+    <button disabled={not history.can_undo} on.click={moves.undo()}>
       <Icon name={icons.undo_2}/>"Undo"
     </button>
-    <button disabled={not game.history.can_redo()} on.click={game.redo()}>
+    <button disabled={not history.can_redo} on.click={moves.redo()}>
       <Icon name={icons.redo_2}/>"Redo"
     </button>
-    <button disabled={game.is_solved} on.click={game.ask_for_hint()}>
+    <button disabled={game.is_solved} on.click={moves.ask_for_hint()}>
       <Icon name={icons.lightbulb}/>"Hint"
     </button>
     <button disabled={game.sheet.is_blank()} on.click={restart()}>

@@ -1,13 +1,14 @@
 // The controls that have the page do the pencil work.
 import ./game
+import ./moves
 import ./pencil { Refusal }
 import ./switches
 import ./wording
 
 pub view PencilTools() {
   <div class="pencil-tools">
-    <button on.click={game.pencil_in()}>"Pencil in"</button>
-    <button on.click={game.pencil_all()}>"Pencil all"</button>
+    <button on.click={moves.pencil_in()}>"Pencil in"</button>
+    <button on.click={moves.pencil_all()}>"Pencil all"</button>
     <label>
       <input
         type="checkbox"
