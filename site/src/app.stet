@@ -7,6 +7,7 @@ import ./catalog { level_of }
 import ./clue_list { ClueList }
 import ./example { Example }
 import ./finish { Finish }
+import ./focus
 import ./game
 import ./help { Help }
 import ./hint_card { HintCard }
@@ -31,6 +32,9 @@ view Page() {
     on.keydown={
       scrolling.hold()
       keys.press(event)
+
+      // A key only comes straight to the page when nothing in it has the focus.
+      if event.target_is_self { focus.press(event, :nowhere) }
     }
   >
     <NectarGradients/>

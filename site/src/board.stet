@@ -2,9 +2,9 @@
 import ./ant { Ant }
 import ./catalog { level_of }
 import ./drops { DropSet }
+import ./focus
 import ./game
 import ./geometry { center_of, corner, tag_center }
-import ./keys
 import ./nest { Clue }
 import ./selection
 import ./signpost { Signpost }
@@ -87,7 +87,7 @@ view Chamber(chamber: Size) {
     tabindex={if is_selected { 0 } else { -1 }}
     aria-label="{wording.chamber_name(game.nest, chamber)}: {wording.contents(mark)}"
     on.click={selection.select(chamber)}
-    on.keydown={if keys.takes_as_press(event) { selection.trace_next(game.nest) }}
+    on.keydown={focus.press(event, :chamber)}
   >
     <polygon class="rim" points={hexagon_points}/>
     <polygon class="floor" points={hexagon_points}/>
@@ -115,7 +115,7 @@ view Tag(clue: Clue) {
     tabindex="-1"
     aria-label="Clue {wording.clue_name(clue)}{wording.verdict_suffix(verdict)}"
     on.click={selection.open_clue(clue)}
-    on.keydown={if keys.takes_as_press(event) { selection.open_clue(clue) }}
+    on.keydown={focus.press(event, :clue(clue))}
   >
     <Signpost total={clue.total} direction={clue.mouth.direction} verdict={verdict}/>
   </g>

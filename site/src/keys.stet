@@ -1,9 +1,9 @@
-// The keyboard.
-import browser
+// The keys that mean the same wherever the focus is. Enter and Space are in focus.stet.
 import unicode
 import widgets/shortcuts { Command }
 import ./cursor { Arrow, moved }
 import ./drops { Drops }
+import ./focus
 import ./game
 import ./moves
 import ./selection
@@ -42,12 +42,10 @@ const unlisted: List<Command<Action>> = [
 ]
 
 pub fn press(event: KeyEvent) {
-  if action_for(event) is some(action) {
-    if not event.repeat or repeats_while_held(action) { run(action) }
-  } else if event.key == "Enter" and event.target_is_self and takes_as_press(event) {
-    // Nothing has the focus, or Enter would be for that.
-    selection.trace_next(game.nest)
-  }
+  action = action_for(event) else return
+  if event.repeat and not repeats_while_held(action) { return }
+  run(action)
+  focus.move_to_selection(scrolls: action is :move(_))
 }
 
 fn action_for(pressed: KeyEvent) -> Action? {
@@ -77,13 +75,6 @@ fn is_non_latin_letter(typed: Char) -> Bool {
 
 fn repeats_while_held(action: Action) -> Bool { action is :move(_) | :undo | :redo }
 
-// Enter and Space press a part of the drawing as they would a button, and don't scroll the page.
-pub fn takes_as_press(event: KeyEvent) -> Bool {
-  is_press = event.key == "Enter" or event.key == " "
-  if is_press { event.prevent_default() }
-  is_press and not event.repeat
-}
-
 fn read_drops(text: Str) -> Drops? { Drops.of(try text.to_int()) }
 
 fn run(action: Action) {
@@ -98,11 +89,5 @@ fn run(action: Action) {
     :undo => moves.undo()
     :redo => moves.redo()
     :hint => moves.ask_for_hint()
-  }
-
-  // Each key takes the focus to the nest, so that Enter can't press a button that was clicked
-  // earlier.
-  if document.get_element_by_id("chamber-{selection.chamber}") is some(chamber) {
-    chamber.focus(prevent_scroll: action is not :move(_))
   }
 }

@@ -97,6 +97,16 @@ test "Enter on a clue lights that clue's tunnel" {
   expect tab.texts(css(".traced .trace")) == ["5"] and selected_id(tab) == "chamber-6"
 }
 
+test "Space presses a chamber or a clue, but lights nothing while the focus is nowhere" {
+  tab = open_tab("/")
+  tab.press("space")
+  expect lit_clues(tab).is_empty()
+  tab.press_in(css("#chamber-0"), "space")
+  expect lit_clues(tab) == ["7"]
+  tab.press_in("Clue 5 west", "space")
+  expect lit_clues(tab) == ["5"]
+}
+
 test "H takes the focus to the chamber that its hint is about" {
   tab = open_tab("/")
   for key in ["right", "h"] { tab.press(key) }
