@@ -1,4 +1,5 @@
 @import "stet/look";
+@import "./still_pad.css";
 
 @palette { color: #f5ab2c; gray: warm }
 
@@ -18,14 +19,10 @@
   --pencil: #b9dcf2;
 }
 
-/* As the lists change, a browser would move the nest and the pad, either to hold the lists still or
-   to make room for a scroll bar. */
 html {
-  overflow-anchor: none;
-  overflow-y: scroll;
   scrollbar-color: var(--wall) var(--deep-soil);
 
-  /* Scrolling goes by whole pixels, which could cut the edge off a message. */
+  /* src/scrolling.stet goes by whole pixels, which could cut the edge off a message. */
   scroll-padding-block: 1px;
 }
 

@@ -1,7 +1,7 @@
+/* site/still_pad.css has more rules for .page, main and .nest, which keep the pad still. */
+
 .page {
   --board-height: max(24rem, 100dvh - 11rem);
-  display: flex;
-  flex-direction: column;
   background: url(./soil.svg), linear-gradient(var(--soil) 6rem, var(--deep-soil));
   color: var(--sand);
   outline: none;
@@ -37,9 +37,7 @@ header button:hover {
   border-color: var(--honey);
 }
 
-/* It takes up any spare room at the page's foot, so that the nest still has somewhere to stick. */
 main {
-  flex: 1;
   display: grid;
   grid-template-columns: minmax(0, 1fr) 24rem;
   align-items: start;
@@ -51,17 +49,9 @@ main {
 }
 
 .nest {
-  position: sticky;
-  top: 0.5rem;
   display: grid;
   min-height: calc(var(--board-height) + 2rem);
   grid-template-rows: 1fr auto;
-}
-
-/* A nest that's taller than the window sticks by its foot. Otherwise the end of the page would push
-   it up, and it would drop again whenever the lists grew. */
-@media (height <= 33rem) {
-  .nest { align-self: end; top: auto; bottom: 1rem; }
 }
 
 .reminder p {

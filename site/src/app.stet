@@ -17,7 +17,7 @@ import ./pad { Pad }
 import ./pencil_tools { PencilTools, RefusalCard }
 import ./picker { Picker }
 import ./scenery { Scenery }
-import ./scrolling
+import ./still_pad
 
 const config = site.Config { base: "./" }
 
@@ -27,10 +27,10 @@ view Page() {
 
   <div
     class="page dark"
-    style.min-height="calc(100dvh + {scrolling.held}px)"
-    on.click={scrolling.hold()}
+    style.min-height="calc(100dvh + {still_pad.held}px)"
+    on.click={still_pad.hold()}
     on.keydown={
-      scrolling.hold()
+      still_pad.hold()
       keys.press(event)
 
       // A key only comes straight to the page when nothing in it has the focus.

@@ -1,11 +1,5 @@
-// The page scrolls to show a message, and otherwise stays still under the player's finger.
+// Scrolls to a hint, a refusal or the finish. At other times, still_pad.stet keeps the page still.
 import browser
-
-// How far the page was scrolled at the last press. The page stays long enough for that, since a
-// browser would scroll back if the lists shrank at its foot.
-pub var held = 0.0
-
-pub fn hold() { @held = window.scroll_y }
 
 pub fn to_hint(chamber: Size) { bring_into_view(".hint", chamber: chamber) }
 
