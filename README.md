@@ -1,136 +1,139 @@
 # Honeypot Tunnels
 
-A hexagonal sum puzzle for people who enjoy cross sums. Give each chamber of the nest an ant that holds one to six drops of nectar. A clue at a tunnel's mouth adds up the ants that it points at, but an ant with six drops is so swollen that she plugs the way. There are a hundred nests, in four sizes.
+This is a hexagonal sum puzzle for people who enjoy cross sums. Give each chamber of a nest an ant that holds one to six drops of nectar. A clue at a tunnel's mouth adds up the ants that it points at, but an ant with six drops is so swollen that she plugs the way. There are a hundred nests, in four sizes.
 
-Choose a chamber, and then a number. **Notes** switches to pencil notes, and **Pencil in** and **Pencil all** write them for you. Entering a number rubs out its stale notes. Press a clue to light its tunnel and open the combinations that it still allows, and press a combination to strike it out. **Hint** points out a mistake, or else names the clues that give the next step. The **?** button has the rules and the keys.
+## Run it and play
 
-The page is written in Stet, whose pages are experimental. It has only been tried in Chromium. It needs Node 22.15 or later to build.
+You need Stet, and Node 22.15 or later. Run this, and open <http://127.0.0.1:8080/?nest=1>.
 
-    stet run --watch    # serves it
-    stet test           # runs the tests
-    stet prove          # proves the claims
-    stet release        # writes the site to site/dist
+    stet run --watch
 
-## The rules that it keeps
+The first nest looks like this, with letters here for its chambers.
+
+               7↙  10↙
+        9→   a   b    9↙
+           c   d   e
+             f   g   ←5
+              9↗  10↖
+
+1. Press **Hint**. It selects g, and says "Together, the clues 9 southwest and 5 west leave only 4 for this chamber." Type 4, and an ant appears.
+2. Press the clue 5. Its tunnel lights up, and its list has one combination left, 1 and 4. Select f and type 1, and the clue turns green.
+3. Press **Pencil all**, which notes the numbers that fit each empty chamber. The only note in e is 5, so select e and type that.
+4. Select d and type 6. The 10 at the bottom turns green while a is still empty, since it counts 4 and 6 and then stops.
+
+**Notes** switches to writing notes of your own, and pressing a combination strikes it out. The **?** button explains the other controls and the keys.
+
+## Rules that must always hold
+
+A player's *marks* are the numbers and the notes that show. Marks are *right* if they leave every chamber its true number, and strikes are right if the answer uses no struck combination.
+
+A clue *allows* a number in a chamber if some filling of its tunnel puts the number there, meets the clue, agrees with that tunnel's marks, and uses no combination that's struck out from that clue. A number *fits* if every clue that crosses the chamber allows it, each judged alone.
 
 1. A clue includes the first six that it meets, and nothing beyond her.
 2. No number repeats within the counted stretch.
-3. The combination list drops an entry only when the clue or the player's marks rule it out.
-4. While the player's own numbers, notes and strikes are right, nothing that the page does to their notes rules out a chamber's true number.
-5. Pencilling leaves every number that fits and no other, and one Undo puts back exactly what was there.
-6. Existing saves open with all their marks.
-7. Entering a number and rubbing out its notes are one move, and one Undo puts back exactly what was there.
-8. Entering a number adds no note, and changes no note of a different number, no other chamber's number and no strike. The one exception is the notes that a correction brings back.
-9. Correcting the number that has just been entered leaves no note missing because of the slip. Which notes come back never depends on the nest's answer.
-10. A correction is one move, and one Undo puts back exactly what was there.
-11. However the page is scrolled, a tap that selects a chamber or changes marks or strikes leaves the nest and the pad where they are on the screen, except as in rule 12.
-12. When a press brings up a hint, the finish or the reason that nothing was pencilled, all of it is in view, with its button. The page scrolls no further for that than it needs to. On an upright screen, a hint's chamber is in view too, if both fit, as they do at 375 by 553.
+3. A clue's list drops a combination only when the clue or the player's marks rule it out.
+4. While the marks and strikes are right, nothing that the page does to the notes rules out a true number.
+5. Pencilling leaves every number that fits, and no other.
+6. Entering a number adds no note, and changes no note of a different number, no other chamber's number and no strike. The one exception is the notes that a correction brings back.
+7. Correcting the number that has just been entered leaves no note missing because of the slip. Which notes come back never depends on the answer.
+8. A pencil press, an entry with its rubbing out, and a correction are each one move, and one Undo puts back exactly what was there.
+9. Existing saves open with all their marks.
+10. At any scroll, a tap that selects a chamber or changes marks or strikes leaves the nest and the pad where they are on the screen, except as in rule 11.
+11. When a press brings up a hint, the finish or the reason that nothing was pencilled, the page scrolls just far enough to show all of it, with its button. On an upright screen a hint's chamber shows too, if there's room for both, as there is at 375 by 553.
 
-A clue *allows* a number in a chamber if some filling of its tunnel puts the number there, meets the clue, agrees with that tunnel's numbers and notes, and uses no combination that's struck out from that clue. A number *fits* if every clue that crosses the chamber allows it. Each clue is judged alone.
+## Smaller decisions
 
-- **Pencil in** (P) sets the selected chamber's notes to the numbers that fit, so notes that are there can only shrink. It leaves a chamber with a number alone.
-- **Pencil all** (A) does that for each chamber with neither a number nor notes, judging them all by the marks from before the press.
-- Neither writes a number. Their notes are ordinary notes, and each press is one move. A press that changes nothing is no move, and the page says why.
-- If nothing fits a chamber that the press would write in, it writes nothing anywhere. The page selects the first such chamber in reading order, and says that some mark or strike must be wrong.
-- **Show what fits** dims the pad's numbers that don't fit the selected chamber, disregarding its own number and notes. They can still be written. The switch starts off, is remembered across nests, tabs and reloads, and is no move.
-- When no number or note is wrong, Hint points out a struck combination that the answer uses, opens its clue's list, and offers to restore it. Other hints disregard strikes. A solved nest has no hint, whatever is struck out.
-- A hint lights every clue that it names, with its tunnel. The selected chamber's other tunnels are tinted more softly.
+### Clues
 
-**Entering a number** rubs that number out of the notes of the other chambers in its tunnels, whether it comes from the pad, a key or a hint's Fill it in, and also when it replaces another. A line of chambers with no clue is no tunnel.
+- A tunnel with no six is counted to its end, and may have a clue at each end. A line of chambers with no clue is no tunnel, and may have repeats.
+- A list goes by the marks in its own tunnel. A chamber with notes is taken to hold one of them, even its first. A struck combination stays in the list with a line through it, and drops no other.
+- Only numbers turn a clue green or red.
+- A tunnel is lit or tinted as far as its first six. While its first chamber is empty, the sentence under its list says where that six is, unless she's last.
 
-- A chamber's only note stays, and so do notes that are hidden under a number. A chamber that's left with one note gets no number.
-- **A note also stays if it still fits,** judged with the new number in and nothing yet rubbed out. That takes a tunnel where a six could keep one of the two from being counted. Rule 4 needs that: the middle row of nest 6 is 4 6 4, so entering one 4 mustn't rub out the other. The page doesn't look at the answer to decide, since each note that stayed would then give a chamber away.
-- Pressing the number that a chamber already has is no move, and rubs nothing out.
+### Numbers and notes
 
-**Correcting a number** is replacing it or taking it out while its entry is the move that Undo would take back. That first brings back the notes that the entry rubbed out.
+- A number hides its chamber's notes until it's erased. Making a note there takes the number out.
+- Entering a number, by the pad, a key or a hint, rubs it out of the notes in its tunnels, even when it replaces another. Pressing a chamber's own number is no move, and rubs nothing out.
+- A chamber's only note stays, and so do hidden notes. A lone note never turns into a number.
+- A note also stays if it still fits, judged with the new number in and nothing yet rubbed out. Rule 4 needs that, since the middle row of nest 6 is 4 6 4. The answer isn't consulted, as that would give chambers away.
+- A *correction* replaces a number or takes it out, by Erase, a note or a hint, while its entry is the move that Undo would take back. It first brings back the notes that the entry rubbed out. A new number then rubs out its own, and can be corrected in turn. At any other time, no note comes back.
 
-- Taking it out means Erase, a note in its chamber, or a hint's Take it out.
-- A new number then rubs out its own notes as usual, and can be corrected in turn.
-- Otherwise, replacing a number or taking it out brings no note back. So it's too late after another move, unless that's undone, and after a reload, a change of nest or another tab's move in the same nest.
+### Pencilling and hints
 
-Where the brief is silent, these were decided.
+- **Pencil in** sets the selected chamber's notes to the numbers that fit, so existing notes can only shrink. It leaves a chamber with a number alone. **Pencil all** does that for each chamber with no number or notes, going by the marks from before the press. Both write only ordinary notes.
+- A pencil press that changes nothing is no move, and the page says why. If nothing fits a chamber that it would write in, it writes nothing anywhere, selects the first such chamber in reading order, and says that some mark or strike must be wrong.
+- **Show what fits** dims the numbers that wouldn't fit the selected chamber if it were blank. They can still be written. The switch starts off, is remembered across nests, tabs and reloads, and is no move.
+- **Hint** points out a wrong mark first. Next comes a wrong strike, for which it opens the list and offers to restore the combination. Otherwise it names the clues that give the next step, disregarding strikes. A solved nest has no hint, whatever is struck out.
+- A hint lights each clue that it names, with its tunnel. The chamber's other tunnels are tinted more softly.
 
-- The player's marks include their notes, so a chamber with notes is taken to hold one of them, and its first note narrows the lists at once. Only the marks in a clue's own tunnel affect its list.
-- A tunnel with no six is counted to its end. A line of chambers with no clue has no rule, and may have repeats. A tunnel may have a clue at each end.
-- Only numbers turn a clue green or red. A combination that's struck out by hand stays in the list with a line through it. A strike drops nothing from any list.
-- A tunnel is lit or tinted only as far as its first six. While its first chamber is empty, its line says where that six is, unless she's last and so plugs nothing.
-- Each note keeps its own place in a chamber, however few there are. On a phone, held either way, and in any window up to 864 pixels wide, notes are as large as lets all six fit. On a wide screen they're no larger than the clues' totals.
-- A 360 by 640 phone shows nest 100, the pad, the pencil buttons and one whole list. A hint, or the reason that a press changed nothing, pushes the list down until the next move or selection.
-- So that the pad stays put, lists that shrink may leave empty room at the foot of the page, until the next press after scrolling up.
+### Saving
+
+- Each nest's marks are saved in the browser, and a nest stays counted as solved if it's cleared. A move starts from the newest save, so it keeps what another tab has written.
+- `?nest=40` links to a nest, so a nest never changes its number. The bare address opens, and reloads into, the nest that any tab last wrote in.
+
+### The screen and the keys
+
+- Each note keeps its own place in a chamber. On a phone, held either way, and in a window up to 864 pixels wide, notes are as large as six can be. On a wide screen they're no larger than the clues' totals.
+- A 360 by 640 phone shows nest 100, the pad, the pencil buttons and one whole list. A hint, or the reason that nothing was pencilled, pushes the list down until the next move or selection.
+- For rule 10, lists that shrink may leave empty room at the page's foot, until the next press after scrolling up.
 - Choosing a solved nest scrolls to its finish. Loading the page doesn't, and nor does another tab's move.
-- A number hides its chamber's notes until it's erased. A note made in a filled chamber takes the number out.
-- Each nest's marks are saved in the browser, and a nest stays counted as solved if it's cleared. `?nest=40` links to a nest, so a nest never changes its number. The bare address opens, and reloads into, the nest that any tab last wrote in.
+- Enter lights the selected chamber's tunnels in turn, or presses the button or clue that has the focus. Each other key in the help takes the focus to the selected chamber, and only the arrows scroll to it.
+- A key that types a non-Latin letter, or a Hindi or Thai vowel sign, goes by its place on a US keyboard. Latin letters go by the letter, even with accents.
+
+## Limits
+
+- Stet's pages are experimental, and this one has only been tried in Chromium.
 - Undo goes back up to a thousand moves, but not past a reload, a change of nest, or another tab's move in the same nest.
-- A move starts from the newest save, so it keeps what another tab has written. Browsers have no lock on saves, so of two moves within a few milliseconds, one may be lost, even if they're in different nests.
-- If the browser is killed, about the last minute's moves may be lost.
+- Of two tabs' moves within a few milliseconds, one may be lost, even in different nests. A killed browser may lose about a minute's moves.
 - A save that can't be read is set aside, and every nest starts blank, with no message. The page can't restore it.
-- Enter lights the selected chamber's tunnels in turn, unless a button or a clue has the focus, which it then presses. Each other key that the help lists takes the focus to the selected chamber, and only the arrows scroll to it.
-- A key that types a letter outside the Latin alphabet goes by its place on a US keyboard, and a Hindi or Thai vowel sign counts as a letter. Latin letters, with or without accents, go by the letter.
-- Shift makes a note only on the top row's digits, and not on a keyboard that needs Shift to type them, as a French one does. **N** switches to notes on those too.
+- Shift makes a note only with the top row's digits, and not on a keyboard that needs Shift to type them, as a French one does. **N** switches to notes there too.
 
 ## What's proved
 
-The proofs cover the code that works out the puzzle's rules, whenever it gives an answer. They stop short of the page. The buttons and keys, the drawing, Undo and saving in the browser are only tested. That includes rules 6, 7 and 10, and the Undo in rule 5.
+The proofs cover the code that works out the puzzle's rules, whenever it gives an answer. They stop short of the page.
 
-Here, *marks* are the numbers and the notes that show. They're *right* if they leave every chamber its true number, whatever notes are hidden under a number. Strikes are right if the answer uses no struck combination.
+- **Tunnels** run straight from their mouths, skip no chamber and end where the chambers do. Each direction's angle is the way that it counts (nest.stet, hex.stet).
+- **A clue** is met just as rules 1 and 2 say. Going by numbers alone, it's judged met exactly when every way of finishing its tunnel meets it, and broken exactly when none does. A repeat or a sum that's reported is true, with the sum taken to the first six or gap (tunnel.stet, verdict.stet).
+- **A list** has a combination, once, exactly when some filling gives it, meets the clue and agrees with the tunnel's marks. That's rule 3, both ways (combinations.stet, sheet.stet).
+- **A nest** is solved exactly when it's full and every clue is met. An answer from the solver meets every clue, and no other does (sheet.stet, solver.stet).
+- **The numbers found to fit** are exactly those defined above, also for Show what fits (fitting.stet).
+- **Pencilling** writes exactly the notes described above, as in rule 5, and changes nothing else. It gives a reason exactly when it changes nothing, and the reason is true (pencil.stet).
+- **Entering** writes the number, rubs out exactly the notes described above, and changes nothing else, as in rule 6. A repeat is spared as fitting only where a six could stand in front of one of the two. A chamber's own number changes nothing (entering.stet, marking.stet).
+- **Rule 4** holds for pencilling, which then never says that something is wrong. It holds for rubbing out if the marks are right with the new number in (pencil.stet, entering.stet).
+- **A correction,** given the sheet from before the entry, starts from exactly the notes that the entry started from, as in rule 7. If the last move didn't enter that number, no note comes back. This code isn't given the answer (correcting.stet, marking.stet).
+- **A note** leaves its chamber's other notes alone, and erasing a number leaves them all. A strike changes no mark and no other strike (sheet.stet).
+- **A hint** names a wrong mark exactly when there is one, and otherwise a wrong strike exactly when there is one. Any other hint settles or narrows a chamber with no number, and keeps its true number. Its clues cross that chamber, and with the marks leave exactly what it says (hints.stet).
+- **Taking a hint** restores just that combination, or leaves just those numbers. It changes other chambers only as entering or erasing by hand would (hints.stet).
+- **The record that's saved** changes only for the nest that's played. It counts that nest as solved when its numbers solve it, counts no other, and forgets none. Next nest offers another unsolved one while there is one (progress.stet).
 
-**Clues and answers**
-
-- A clue's tunnel runs straight from its mouth, skips no chamber, and ends where the chambers do (nest.stet). The angle that's given for each direction is the way that it counts (hex.stet).
-- Whether a tunnel meets its clue is decided by rules 1 and 2, and nothing behind a six can change that (tunnel.stet).
-- Rule 3, both ways: a combination is in the list, once, exactly when some way of filling the tunnel gives it, meets the clue, and agrees with that tunnel's marks (combinations.stet, sheet.stet).
-- Going by numbers alone, a clue is judged met exactly when every way of finishing its tunnel meets it, and broken exactly when none does. If it's said to count a number twice, it does. If it's said to have a wrong sum, that's the sum as far as the first six or the first chamber with no number (verdict.stet).
-- A nest is solved exactly when every chamber has a number and every clue is met (sheet.stet).
-- If the solver gives an answer, that answer meets every clue and no other does (solver.stet).
-
-**Pencilling and entering**
-
-- The numbers that are found to fit a chamber are exactly those that *fit*, as defined above. That also holds when its own marks are disregarded, as for Show what fits (fitting.stet).
-- Pencil in and Pencil all note exactly what fit before the press, in just the chambers described above, and change no number or strike (pencil.stet).
-- A pencil press gives a reason exactly when it changes nothing, and the reason is true. If it's that nothing fits, it names the first such chamber that it would have written in. That "first" means reading order is only tested (pencil.stet).
-- Entering a number writes it, rubs out exactly the notes described above, and changes nothing else. So it keeps rule 8, and never takes a chamber's last note. Entering a chamber's own number again changes nothing (entering.stet).
-- A repeat in a tunnel never fits unless the marks allow a six in front of at least one of the two (entering.stet).
-- Rule 4: right marks and strikes are still right after a pencil press, which then never says that something must be wrong. If they're right with a new number in, they're still right after its notes are rubbed out. A wrong number can rub out true notes (pencil.stet, entering.stet).
-- Rule 9: given the marks from before an entry, correcting it starts from exactly the notes that the entry started from, even if the entry was itself a correction. If the last move didn't write the chamber's number, no note comes back. That code isn't given the answer. Fetching the earlier marks from Undo's history is only tested (correcting.stet).
-- Making a note leaves the chamber's other notes alone, and erasing a number leaves them all. Striking out a combination changes no mark, and no other strike (sheet.stet).
-
-**Hints** (hints.stet)
-
-- A hint points out a wrong mark exactly when there is one, and the chamber that it names has one.
-- It points out a strike exactly when the marks are right and a strike is wrong, and it names a wrong one. Taking the hint restores that combination, and changes nothing else.
-- Any other hint is about a chamber with no number. It settles that chamber, or rules out something that the notes still allow, and it never rules out the true number. The clues that it names cross that chamber, and with the marks they leave exactly the numbers that it says.
-- Taking such a hint leaves just those numbers in the chamber. If it enters a number, it rubs out just what entering that number by hand would. Take it out takes the number out, and brings back just what Erase would. No other hint changes another chamber.
-
-**Progress** (progress.stet)
-
-- In the record that's handed to the browser to save, a move in one nest leaves the other nests alone. It counts that nest as solved if its numbers solve it, counts no other, and forgets none. Saved moves can still be lost, in the ways listed above.
-- The next nest that's offered is another unsolved one, as long as there is one.
-
-## What's checked as the page runs
-
-Each nest goes through the solver as it's opened, and one that doesn't come out with exactly one answer won't open (catalog.stet).
+That a nest has exactly one answer is checked each time it's opened, and one that fails won't open (catalog.stet).
 
 ## What's only tested
 
-- Each of the hundred numbers leads to the nest that was published under it, with its chambers and clues in the order that saves rely on. A save from the first release still means what it did.
-- Reading a nest from its text, that its chambers are listed in reading order, and that no two of its chambers and clues share a place.
-- All hundred nests can be solved without a guess, and by following hints alone.
-- That there's a hint whenever a nest is unfinished, choosing which to give, that it names no clue that it could do without, that Fill it in writes a number and not a single note, and erasing wrong notes.
-- Choosing which reason to give for a broken clue.
-- On the screen, each clue points at the chambers that it counts. That's measured in Chromium, in two nests that each have all six directions.
-- The page shows each clue's whole list, its color and its reach. That's read back for every clue of one large nest.
-- Numbers, notes, strikes, pencilling, rubbing out, corrections, undo, restarting, reloading and other tabs' moves, which are compared with a plain model over nine long games. That includes one Undo taking back a whole press. Other tests have one Undo bring back the notes that a number rubbed out, or take back a correction.
-- Rules 11 and 12, over drawn scrolls and presses on five or six screens.
-- All else that the page draws and does, including the wording, the sizes of ants and notes, which numbers are dimmed and which chambers lit, the keys, the browser's storage, two tabs at once and a phone's screen. For keyboards other than the US one, the tests ask what each key means, and don't press it on the page. The shades themselves were only looked at.
+- Rules 8 to 11 are only tested, and so is fetching the earlier sheet for a correction. Nine long games compare marks, strikes, pencilling, corrections, Undo, restarting, reloading and other tabs with a plain model. Rules 10 and 11 are tried at random scrolls on five or six screens.
+- Each nest is read from its text as it was published, with its chambers in reading order and no two things in one place. Each can be solved without a guess, and by hints alone.
+- Tests check that an unfinished nest has a hint, which hint is chosen, that it names no spare clue, that Fill it in writes a number, and that Erase them erases. They also check which reason a broken clue gives.
+- Everything that the page draws and does is only tested, including the wording, the keys, the browser's storage, a phone's layout and the example above. Where clues point is measured in two nests, and every list is read back in one large nest.
+- For keyboards other than the US one, tests ask what each key means, but don't press it. The shades of color were only looked at.
 
 ## The code
 
-In site/src, the files named above have the rules, proofs/ has the longer lemmas, game.stet has the state, scrolling.stet decides when the page scrolls, and app.stet puts the views together. digger/ is the command that invented the nests in site/src/nests. It orders each size by how slowly the solver gets through them, which is only a guess at how hard a person will find them.
+    stet test       # runs the tests
+    stet prove      # proves the claims
+    stet release    # writes the site to site/dist
+
+The code is in site/src. The files named above have the rules, and app.stet puts the views together. To follow a press, start in moves.stet.
+
+- game.stet has the open nest and its save. The rest of the state is in history.stet, selection.stet, messages.stet and switches.stet.
+- keys.stet and focus.stet have the keyboard, still_pad.stet keeps rule 10, and scrolling.stet keeps rule 11.
+- The plain models are in plain_game.tests and plain_fitting.tests. Keep them, and each spec function, apart from the code that they check.
+
+digger/ is the command that invented the nests. It orders each size by how slowly the solver gets through them, which is only a guess at how hard they are.
 
 The page uses Stet's look, icons, dialog, shortcuts and undo. It leaves out these parts.
 
-- Tabs, for a chamber's clues and for the four sizes, since both are better seen side by side.
-- Zoomable, for the nest, since it takes the arrow keys and double clicks. The browser's own pinch works.
-- List keys, since the arrows move over hexagons and not along a list.
-- Toasts, for hints and for why a press changed nothing, since those have to stay while the player thinks, and go when the marks change.
-- Shortcuts, for the digits alone, since Shift with a digit types a different character on each keyboard.
+- Tabs would hide clues or sizes that are better seen side by side.
+- Zoomable would take the arrow keys and double clicks. The browser's own pinch works.
+- List keys move along a list, and not over hexagons.
+- Toasts wouldn't stay while the player thinks, as a hint has to.
+- Shortcuts aren't used for the digits, since Shift with a digit types a different character on each keyboard.
