@@ -87,6 +87,13 @@ A clue *allows* a number in a chamber if some filling of its tunnel puts the num
 - Of two tabs' moves within a few milliseconds, one may be lost, even in different nests. A killed browser may lose about a minute's moves.
 - A save that can't be read is set aside, and every nest starts blank, with no message. The page can't restore it.
 - Shift makes a note only with the top row's digits, and not on a keyboard that needs Shift to type them, as a French one does. **N** switches to notes there too.
+- A phone on its side needs scrolling to reach the pad.
+- Next nest keeps the scroll, so at 375 by 553 a nest's top rows can open off the screen.
+- A slow second tap on Next nest can strike out a combination.
+- In a contrast theme, the picker doesn't show which nests are solved.
+- Large text can bring the phone's layout to a wide window.
+- A hint's sentence doesn't name its chamber.
+- Hint can point to notes that a slip rubbed out, before it points to the slip.
 
 ## What's proved
 
